@@ -1,0 +1,19 @@
+# Notes
+
+## Open questions
+- **Do the spec's three rules bind the old C module too?** I took them as rules for the new grid,
+  since two modules that both kept them would leave no differences to draw. The old module keeps
+  rules 1 and 3. It breaks rule 2 in the way that such code often does: it writes each ray as it
+  traces it, so a later ray wears away an earlier one's hit. `--patched` mends that, and the two
+  maps then have to agree everywhere.
+- **What is a passage?** The spec doesn't say. Here it's a gap that the robot fits through on one
+  map, where the other map has no way round, or only a long one. Unknown cells don't block it.
+
+## Rules that must always hold
+1. Cells that scroll into view always start as unknown.
+2. Within one scan, a cell that's been hit is never cleared by another ray.
+3. Scrolling alone leaves the evidence in every retained cell exactly as it was.
+4. Whatever the sensor has just hit is an obstacle on the new map.
+5. I'm never told that the maps agree when a cell differs, or that a cell differs when it doesn't.
+6. If I could drive between two places on one map but not on the other, and both maps have room for
+   the robot at those places, a passage is flagged. Every passage that's flagged is real.
