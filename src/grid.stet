@@ -1,0 +1,136 @@
+// The new map: a wraparound grid. A cell's slot depends only on its place in the world, so
+// scrolling moves nothing. It just wipes the slots that pass to the cells coming into view.
+import ./evidence { Evidence, unknown }
+import ./geometry { Cell, Side, View }
+
+pub type Grid { pub readonly view: View, slots: List<Evidence> }
+  claim @slots.size == @view.side * @view.side
+
+pub fn Grid.new(view: View) -> Grid {
+  claim result.view == view
+  claim every cell: Cell {
+    if view.has(cell) { result.at(cell) == unknown }
+  }
+
+  Grid { view, slots: List.filled(view.side * view.side, unknown) }
+}
+
+fn slot_of(cell: Cell, side: Side) -> Int { cell.y.floor_mod(side) * side + cell.x.floor_mod(side) }
+
+// Returns none for a cell that's out of view.
+pub fn Grid.at(self, cell: Cell) -> Evidence? {
+  claim (result is not none) == @view.has(cell)
+
+  if @view.has(cell) { @slots[slot_of(cell, @view.side)] } else { none }
+}
+
+pub fn Grid.scroll_to(edit self, center: Cell) {
+  claim @view == View { center, side: old @view.side }
+
+  // Cells that scroll into view start as unknown.
+  claim every cell: Cell {
+    if @view.has(cell) and not (old @view).has(cell) { @at(cell) == unknown }
+  }
+
+  // Every retained cell keeps its evidence.
+  claim every cell: Cell {
+    if @view.has(cell) and (old @view).has(cell) { @at(cell) == (old self).at(cell) }
+  }
+
+  side = @view.side
+  next = View { center, side }
+  (first_x, end_x) = entering(@view.left(), next.left(), side)
+  for x in first_x..end_x {
+    invariant @view == old @view and @slots.size == side * side
+    invariant every cell: Cell {
+      if next.has(cell) {
+        @slots[slot_of(cell, side)]
+          == if first_x <= cell.x < x { unknown } else { (old @slots)[slot_of(cell, side)] }
+      }
+    }
+
+    prove every cell: Cell {
+      if next.has(cell) and cell.x != x { cell.x.floor_mod(side) != x.floor_mod(side) }
+    } by {
+      neighbors_differ(cell.x, x, side)
+    }
+
+    wipe_column(edit @slots, side, x)
+  }
+
+  spec before_rows = @slots
+  (first_y, end_y) = entering(@view.top(), next.top(), side)
+  for y in first_y..end_y {
+    invariant @view == old @view and @slots.size == side * side
+    invariant every cell: Cell {
+      if next.has(cell) {
+        @slots[slot_of(cell, side)]
+          == if first_y <= cell.y < y { unknown } else { before_rows[slot_of(cell, side)] }
+      }
+    }
+
+    prove every cell: Cell {
+      if next.has(cell) and cell.y != y { cell.y.floor_mod(side) != y.floor_mod(side) }
+    } by {
+      neighbors_differ(cell.y, y, side)
+    }
+
+    wipe_row(edit @slots, side, y)
+  }
+
+  @view = next
+}
+
+// Returns the half-open range of columns or rows that come into view when its first one moves.
+fn entering(from: Int, to: Int, side: Side) -> (Int, Int) {
+  if to >= from { (max(from + side, to), to + side) } else { (to, min(from, to + side)) }
+}
+
+fn wipe_column(edit slots: [Evidence], side: Side, x: Int) {
+  require slots.size == side * side
+  claim every cell: Cell {
+    slots[slot_of(cell, side)]
+      == if cell.x.floor_mod(side) == x.floor_mod(side) {
+        unknown
+      } else {
+        (old slots)[slot_of(cell, side)]
+      }
+  }
+
+  column = x.floor_mod(side)
+  for row in 0..side {
+    invariant every at in 0..slots.size {
+      slots[at] == if at % side == column and at / side < row { unknown } else { (old slots)[at] }
+    }
+
+    proof index_splits(row, column, side)
+    slots[row * side + column] = unknown
+  }
+}
+
+fn wipe_row(edit slots: [Evidence], side: Side, y: Int) {
+  require slots.size == side * side
+  claim every cell: Cell {
+    slots[slot_of(cell, side)]
+      == if cell.y.floor_mod(side) == y.floor_mod(side) {
+        unknown
+      } else {
+        (old slots)[slot_of(cell, side)]
+      }
+  }
+
+  row = y.floor_mod(side)
+  for column in 0..side {
+    invariant every at in 0..slots.size {
+      slots[at] == if at / side == row and at % side < column { unknown } else { (old slots)[at] }
+    }
+
+    proof index_splits(row, column, side)
+    slots[row * side + column] = unknown
+  }
+}
+
+// Two columns or rows that can be in view together never wrap onto each other.
+proof fn neighbors_differ(a: Int, b: Int, side: Side) {
+  claim if a != b and -side < a - b < side { a.floor_mod(side) != b.floor_mod(side) }
+}
