@@ -1,7 +1,8 @@
 // The new map: a wraparound grid. A cell's slot depends only on its place in the world, so
 // scrolling moves nothing. It just wipes the slots that pass to the cells coming into view.
-import ./evidence { Evidence, unknown }
+import ./evidence { Evidence, after_fade, after_hit, after_pass, unknown }
 import ./geometry { Cell, Side, View }
+import ./scan { Trace }
 
 pub type Grid { pub readonly view: View, slots: List<Evidence> }
   claim @slots.size == @view.side * @view.side
@@ -128,6 +129,99 @@ fn wipe_row(edit slots: [Evidence], side: Side, y: Int) {
     proof index_splits(row, column, side)
     slots[row * side + column] = unknown
   }
+}
+
+// Moves all evidence one step toward unknown, so that what's out of sight is slowly forgotten.
+pub fn Grid.fade(edit self) {
+  claim @view == old @view
+  claim every cell: Cell {
+    if (old self).at(cell) is some(before) {
+      @at(cell) == if before > 0 { before - 1 } else if before < 0 { before + 1 } else { 0 }
+    }
+  }
+
+  for edit slot in @slots { slot = after_fade(slot) }
+}
+
+// Adds a scan's evidence. Cells that are out of view are left out.
+pub fn Grid.record(edit self, trace: Trace) {
+  claim @view == old @view
+
+  // A cell that's hit gets all of its hits, and loses nothing to the rays that pass through it.
+  claim every cell: Cell {
+    if (old self).at(cell) is some(before) {
+      @at(cell) is some(after)
+        and after
+          == if trace.hits.has(cell) {
+            with_hits(before, trace.hits.count_of(cell))
+          } else {
+            with_passes(before, trace.passes.count_of(cell))
+          }
+    }
+  }
+
+  // Whatever the sensor has just hit is an obstacle, and no less certain than it was.
+  claim every cell in trace.hits {
+    if (old self).at(cell) is some(before) {
+      @at(cell) is some(after) and after > 0 and after >= before
+    }
+  }
+
+  hit_cells = Set.of(trace.hits)
+  for at, passed in trace.passes {
+    invariant @view == old @view and @slots.size == @view.side * @view.side
+    invariant every cell: Cell {
+      if (old self).at(cell) is some(before) {
+        @at(cell) is some(now)
+          and now
+            == if trace.hits.has(cell) {
+              before
+            } else {
+              with_passes(before, trace.passes[..at].count_of(cell))
+            }
+      }
+    }
+
+    if hit_cells.has(passed) { continue }
+    if @at(passed) is some(evidence) { @set(passed, after_pass(evidence)) }
+  }
+
+  spec cleared = self
+  for at, hit in trace.hits {
+    invariant @view == old @view and @slots.size == @view.side * @view.side
+    invariant every cell: Cell {
+      if cleared.at(cell) is some(before) {
+        @at(cell) is some(now) and now == with_hits(before, trace.hits[..at].count_of(cell))
+      }
+    }
+
+    if @at(hit) is some(evidence) { @set(hit, after_hit(evidence)) }
+  }
+}
+
+spec fn with_hits(before: Int, rays: Int) -> Int {
+  if rays == 0 { before } else { min(max(before, 0) + 20 * rays, 60) }
+}
+
+spec fn with_passes(before: Int, rays: Int) -> Int { max(before - 8 * rays, -60) }
+
+fn Grid.set(edit self, target: Cell, evidence: Evidence) {
+  require @view.has(target)
+  claim @view == old @view
+  claim every cell: Cell {
+    @at(cell) == if cell == target { evidence } else { (old self).at(cell) }
+  }
+
+  prove every cell: Cell {
+    if @view.has(cell) and cell != target {
+      slot_of(cell, @view.side) != slot_of(target, @view.side)
+    }
+  } by {
+    neighbors_differ(cell.x, target.x, @view.side)
+    neighbors_differ(cell.y, target.y, @view.side)
+  }
+
+  @slots[slot_of(target, @view.side)] = evidence
 }
 
 // Two columns or rows that can be in view together never wrap onto each other.

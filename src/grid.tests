@@ -37,3 +37,27 @@ test "a jump across the whole world leaves nothing behind" {
   grid.scroll_to(cell(1_000_000_000, -1_000_000_000))
   expect grid.slots.all(slot => slot == unknown)
 }
+
+test "a cell that's hit loses nothing to other rays in that scan, but does in the next" {
+  var grid = numbered_grid()
+  post = cell(0, 0)
+  grid.record(Trace { hits: [post], passes: List.filled(100, post) })
+  expect grid.at(post) == 50
+  grid.record(Trace { hits: [], passes: [post, post] })
+  expect grid.at(post) == 34
+}
+
+test "a cell that's out of view doesn't touch the one that shares its slot" {
+  var grid = numbered_grid()
+  grid.record(Trace { hits: [cell(5, 0), cell(1, 5)], passes: [cell(0, -5), cell(1, 0)] })
+  expect grid.at(cell(0, 0)) == 30 and grid.at(cell(1, 0)) == 23
+}
+
+test "what's out of sight fades to unknown, and stays there" {
+  var grid = Grid.new(View { center: cell(0, 0), side: 3 })
+  grid.record(Trace { hits: [cell(1, 0)], passes: [cell(0, 0)] })
+  for _ in 0..7 { grid.fade() }
+  expect grid.at(cell(1, 0)) == 13 and grid.at(cell(0, 0)) == -1
+  for _ in 0..20 { grid.fade() }
+  expect grid.slots.all(slot => slot == unknown)
+}
