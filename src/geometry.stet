@@ -20,6 +20,13 @@ pub fn View.has(self, cell: Cell) -> Bool {
   @left() <= cell.x < @left() + @side and @top() <= cell.y < @top() + @side
 }
 
+// A cell's position when the view is listed row by row, from the top left.
+pub fn View.index_of(self, cell: Cell) -> Int {
+  require @has(cell)
+
+  (cell.y - @top()) * @side + (cell.x - @left())
+}
+
 test "a view reaches half of its side each way" {
   view = View { center: Cell { x: 10, y: -10 }, side: 5 }
   expect view.has(Cell { x: 8, y: -12 }) and view.has(Cell { x: 12, y: -8 })

@@ -3,6 +3,7 @@
 import ./evidence { Evidence, after_fade, after_hit, after_pass, unknown }
 import ./geometry { Cell, Side, View }
 import ./scan { Trace }
+import ./snapshot { Snapshot }
 
 pub type Grid { pub readonly view: View, slots: List<Evidence> }
   claim @slots.size == @view.side * @view.side
@@ -23,6 +24,36 @@ pub fn Grid.at(self, cell: Cell) -> Evidence? {
   claim (result is not none) == @view.has(cell)
 
   if @view.has(cell) { @slots[slot_of(cell, @view.side)] } else { none }
+}
+
+// Unwraps the grid.
+pub fn Grid.snapshot(self) -> Snapshot {
+  claim result.view == @view
+  claim every cell: Cell { result.at(cell) == @at(cell) }
+
+  side = @view.side
+  var cells = List<Evidence>()
+  for row in 0..side {
+    invariant cells.size == row * side
+    invariant every cell: Cell {
+      if @view.has(cell) and cell.y < @view.top() + row {
+        cells[@view.index_of(cell)] == @slots[slot_of(cell, side)]
+      }
+    }
+
+    prove every cell: Cell {
+      if @view.has(cell) { wraps_once(@view.left(), cell.x, side) }
+    } by {
+      columns_wrap_once(@view.left(), cell.x, side)
+    }
+
+    start = (@view.top() + row).floor_mod(side) * side
+    seam = start + @view.left().floor_mod(side)
+    cells.extend(@slots[seam..start + side])
+    cells.extend(@slots[start..seam])
+  }
+
+  Snapshot { view: @view, cells }
 }
 
 pub fn Grid.scroll_to(edit self, center: Cell) {
@@ -227,4 +258,13 @@ fn Grid.set(edit self, target: Cell, evidence: Evidence) {
 // Two columns or rows that can be in view together never wrap onto each other.
 proof fn neighbors_differ(a: Int, b: Int, side: Side) {
   claim if a != b and -side < a - b < side { a.floor_mod(side) != b.floor_mod(side) }
+}
+
+spec fn wraps_once(left: Int, x: Int, side: Side) -> Bool {
+  unwrapped = left.floor_mod(side) + (x - left)
+  x.floor_mod(side) == if unwrapped < side { unwrapped } else { unwrapped - side }
+}
+
+proof fn columns_wrap_once(left: Int, x: Int, side: Side) {
+  claim if left <= x < left + side { wraps_once(left, x, side) }
 }

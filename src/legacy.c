@@ -1,6 +1,7 @@
 // The C side of legacy.stet.
 // files: legacy
 // cc: -Ilegacy legacy/obstacle_grid.c
+#include <stdlib.h>
 #include "obstacle_grid.h"
 #include "stet.h"
 
@@ -22,4 +23,33 @@ static Trace legacy_trace(Scan scan) {
     og_trace_ray(to_og_cell(scan.robot), to_og_ray(scan.rays.data[i]), add_to_trace, &trace);
   }
   return trace;
+}
+
+// An OldGrid handle is a pointer to an og_grid.
+static OldGrid *legacy_OldGrid_new(View view) {
+  og_grid *grid = og_create(to_og_cell(view.center), (int)view.side);
+  if (!grid) abort();  // Out of memory, since Stet's Side type keeps the side in range.
+  return (OldGrid *)grid;
+}
+
+static void legacy_free_OldGrid(OldGrid *self) { og_destroy((og_grid *)self); }
+
+static void legacy_OldGrid_scroll_to(OldGrid *self, Cell center) {
+  og_scroll((og_grid *)self, to_og_cell(center));
+}
+
+static void legacy_OldGrid_fade(OldGrid *self) { og_fade((og_grid *)self); }
+
+static void legacy_OldGrid_add_scan(OldGrid *self, Scan scan) {
+  og_ray *rays = stet_allocate(scan.rays.size * sizeof *rays);
+  for (size_t i = 0; i < scan.rays.size; i++) rays[i] = to_og_ray(scan.rays.data[i]);
+  og_add_scan((og_grid *)self, to_og_cell(scan.robot), rays, scan.rays.size);
+}
+
+static Snapshot legacy_OldGrid_snapshot(OldGrid *self) {
+  og_grid *grid = (og_grid *)self;
+  return (Snapshot){
+    .view = {.center = {grid->center.x, grid->center.y}, .side = grid->side},
+    .cells = {.data = grid->cells, .size = (size_t)grid->side * grid->side},
+  };
 }

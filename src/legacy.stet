@@ -1,7 +1,18 @@
 // The lab's older C module, in legacy/. legacy.c answers the port.
+import ./geometry { Cell, View }
 import ./scan { Scan, Trace }
+import ./snapshot { Snapshot }
+
+pub foreign type OldGrid
 
 pub port Legacy {
   // Ray tracing is the part of the old module that's kept.
   trace(scan: Scan) readonly -> Trace
+
+  // These are the parts that Grid replaces. They only run to be compared with it.
+  OldGrid.new(view: View) -> OldGrid
+  OldGrid.scroll_to(edit self, center: Cell)
+  OldGrid.fade(edit self)
+  OldGrid.add_scan(edit self, scan: Scan)
+  OldGrid.snapshot(self) readonly -> Snapshot
 }

@@ -1,5 +1,6 @@
 // These tests call the real C code.
-import ./geometry { Cell }
+
+import ./grid { Grid }
 import ./scan { Ray }
 
 fn cell(x: Int, y: Int) -> Cell { Cell { x, y } }
@@ -33,5 +34,104 @@ test "a ray has no gaps, and stays within half a cell of the true line" {
 
       expect cells.first() == robot and cells.last() == end.end
     }
+  }
+}
+
+test "the old module lets a ray clear a cell that another has just hit, and the new grid doesn't" {
+  view = View { center: cell(0, 0), side: 7 }
+  scan = Scan { robot: cell(0, 0), rays: [hit(2, 0), miss(3, 0), miss(4, 0), miss(5, 0)] }
+  var old_grid = OldGrid.new(view), grid = Grid.new(view)
+  old_grid.add_scan(scan)
+  grid.record(Legacy.trace(scan))
+  expect old_grid.snapshot().at(cell(2, 0)) == -4
+  expect grid.snapshot().at(cell(2, 0)) == 20
+}
+
+// A slow, plain map, which holds the evidence of just the cells that are in view. Its keys aren't
+// Cells, since a view at the edge of the world reaches past the last Coordinate.
+type Model { side: Int, cells: Map<(Int, Int), Int> = Map() }
+
+fn Model.scroll_to(edit self, center: Cell) {
+  var cells = Map<(Int, Int), Int>()
+  for row in 0..@side {
+    for column in 0..@side {
+      place = (center.x + column - @side / 2, center.y + row - @side / 2)
+      cells[place] = @cells.get(place) else 0
+    }
+  }
+
+  @cells = cells
+}
+
+fn Model.fade(edit self) {
+  for place in @cells.keys() { @cells[place] -= @cells[place].sign() }
+}
+
+fn Model.add(edit self, trace: Trace, protected: [Cell]) {
+  for passed in trace.passes {
+    if protected.has(passed) { continue }
+    if edit @cells.get((passed.x, passed.y)) is some(value) { value = max(value - 8, -60) }
+  }
+
+  for end in trace.hits {
+    if edit @cells.get((end.x, end.y)) is some(value) { value = min(max(value, 0) + 20, 60) }
+  }
+}
+
+fn Model.matches(self, map: Snapshot) -> Bool {
+  @cells.values() == map.cells.map(value => Int(value))
+    and @cells.keys()[0] == (map.view.left(), map.view.top())
+}
+
+// The world is small, so that rays cross and views overlap.
+type Near = Int where -4 <= it <= 4
+type SmallSide = Int where 1 <= it <= 8
+data NearRay { x: Near, y: Near, is_hit: Bool }
+type Place = near(Near, Near) | anywhere(Cell)
+type Step = scroll(Place) | fade | scan(Near, Near, List<NearRay>)
+
+test "each module agrees with a plain map after every step" (side: SmallSide, steps: List<Step>) {
+  view = View { center: cell(0, 0), side }
+  var old_grid = OldGrid.new(view), grid = Grid.new(view), old_model = Model { side }
+  old_model.scroll_to(view.center)
+  var model = copy old_model
+  for step in steps {
+    match step {
+      :scroll(place) => {
+        center = match place {
+          :near(x, y) => cell(x, y)
+          :anywhere(far) => far
+        }
+
+        old_grid.scroll_to(center)
+        grid.scroll_to(center)
+        old_model.scroll_to(center)
+        model.scroll_to(center)
+      }
+      :fade => {
+        old_grid.fade()
+        grid.fade()
+        old_model.fade()
+        model.fade()
+      }
+      :scan(x, y, rays) => {
+        scan = Scan {
+          robot: cell(x, y),
+          rays: rays.map(ray => Ray { end: cell(ray.x, ray.y), is_hit: ray.is_hit }),
+        }
+
+        old_grid.add_scan(scan)
+        grid.record(Legacy.trace(scan))
+        hit_cells = scan.rays.filter(ray => ray.is_hit).map(ray => ray.end)
+        for ray in scan.rays {
+          trace = Legacy.trace(Scan { robot: scan.robot, rays: [ray] })
+          old_model.add(trace, protected: [])
+          model.add(trace, protected: hit_cells)
+        }
+      }
+    }
+
+    expect old_model.matches(old_grid.snapshot())
+    expect model.matches(grid.snapshot())
   }
 }
