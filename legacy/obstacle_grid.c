@@ -111,3 +111,34 @@ void og_add_scan(og_grid *grid, og_cell origin, const og_ray *rays, size_t count
 
   for (i = 0; i < count; i++) og_trace_ray(origin, rays[i], update_cell, grid);
 }
+
+/* Saves the cells that will be hit, traces every ray as a miss, and puts those cells back before
+ * it adds the hits. */
+int og_add_scan_patched(og_grid *grid, og_cell origin, const og_ray *rays, size_t count) {
+  signed char *saved;
+  size_t i;
+  int at;
+
+  if (count == 0) return 1;
+  saved = malloc(count);
+  if (!saved) return 0;
+  for (i = 0; i < count; i++) {
+    at = index_of(grid, rays[i].end);
+    if (rays[i].is_hit && at >= 0) saved[i] = grid->cells[at];
+  }
+  for (i = 0; i < count; i++) {
+    og_ray miss = rays[i];
+
+    miss.is_hit = 0;
+    og_trace_ray(origin, miss, update_cell, grid);
+  }
+  for (i = 0; i < count; i++) {
+    at = index_of(grid, rays[i].end);
+    if (rays[i].is_hit && at >= 0) grid->cells[at] = saved[i];
+  }
+  for (i = 0; i < count; i++) {
+    if (rays[i].is_hit) update_cell(grid, rays[i].end, 1);
+  }
+  free(saved);
+  return 1;
+}

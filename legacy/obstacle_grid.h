@@ -45,4 +45,8 @@ void og_fade(og_grid *grid);
 /* Writes each ray into the grid as it's traced, so a ray can wear away an earlier one's hit. */
 void og_add_scan(og_grid *grid, og_cell origin, const og_ray *rays, size_t count);
 
+/* The same, but no ray lowers a cell that the scan hits. Returns 0, and changes nothing, if
+ * there's no memory. */
+int og_add_scan_patched(og_grid *grid, og_cell origin, const og_ray *rays, size_t count);
+
 #endif

@@ -40,10 +40,22 @@ static void legacy_OldGrid_scroll_to(OldGrid *self, Cell center) {
 
 static void legacy_OldGrid_fade(OldGrid *self) { og_fade((og_grid *)self); }
 
+// The copy is freed when the call ends.
+static og_ray *to_og_rays(RayList rays) {
+  og_ray *copied = stet_allocate(rays.size * sizeof *copied);
+  for (size_t i = 0; i < rays.size; i++) copied[i] = to_og_ray(rays.data[i]);
+  return copied;
+}
+
 static void legacy_OldGrid_add_scan(OldGrid *self, Scan scan) {
-  og_ray *rays = stet_allocate(scan.rays.size * sizeof *rays);
-  for (size_t i = 0; i < scan.rays.size; i++) rays[i] = to_og_ray(scan.rays.data[i]);
-  og_add_scan((og_grid *)self, to_og_cell(scan.robot), rays, scan.rays.size);
+  og_add_scan((og_grid *)self, to_og_cell(scan.robot), to_og_rays(scan.rays), scan.rays.size);
+}
+
+static void legacy_OldGrid_add_scan_patched(OldGrid *self, Scan scan) {
+  og_ray *rays = to_og_rays(scan.rays);
+  if (!og_add_scan_patched((og_grid *)self, to_og_cell(scan.robot), rays, scan.rays.size)) {
+    abort();  // Out of memory.
+  }
 }
 
 static Snapshot legacy_OldGrid_snapshot(OldGrid *self) {

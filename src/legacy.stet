@@ -14,5 +14,6 @@ pub port Legacy {
   OldGrid.scroll_to(edit self, center: Cell)
   OldGrid.fade(edit self)
   OldGrid.add_scan(edit self, scan: Scan)
+  OldGrid.add_scan_patched(edit self, scan: Scan)  // No ray lowers a cell that the scan hits.
   OldGrid.snapshot(self) readonly -> Snapshot
 }

@@ -92,7 +92,8 @@ type Step = scroll(Place) | fade | scan(Near, Near, List<NearRay>)
 
 test "each module agrees with a plain map after every step" (side: SmallSide, steps: List<Step>) {
   view = View { center: cell(0, 0), side }
-  var old_grid = OldGrid.new(view), grid = Grid.new(view), old_model = Model { side }
+  var old_grid = OldGrid.new(view), patched = OldGrid.new(view), grid = Grid.new(view)
+  var old_model = Model { side }
   old_model.scroll_to(view.center)
   var model = copy old_model
   for step in steps {
@@ -104,12 +105,14 @@ test "each module agrees with a plain map after every step" (side: SmallSide, st
         }
 
         old_grid.scroll_to(center)
+        patched.scroll_to(center)
         grid.scroll_to(center)
         old_model.scroll_to(center)
         model.scroll_to(center)
       }
       :fade => {
         old_grid.fade()
+        patched.fade()
         grid.fade()
         old_model.fade()
         model.fade()
@@ -121,6 +124,7 @@ test "each module agrees with a plain map after every step" (side: SmallSide, st
         }
 
         old_grid.add_scan(scan)
+        patched.add_scan_patched(scan)
         grid.record(Legacy.trace(scan))
         hit_cells = scan.rays.filter(ray => ray.is_hit).map(ray => ray.end)
         for ray in scan.rays {
@@ -133,5 +137,6 @@ test "each module agrees with a plain map after every step" (side: SmallSide, st
 
     expect old_model.matches(old_grid.snapshot())
     expect model.matches(grid.snapshot())
+    expect patched.snapshot() == grid.snapshot()
   }
 }
