@@ -9,6 +9,10 @@ pub type Side = Int where 1 <= it <= 4096
 // A square of the floor. It keeps its coordinates however the map slides.
 pub data Cell { x: Coordinate, y: Coordinate }
 
+Cell is Shown {
+  fn text(self) -> Text { "({@x}, {@y})" }
+}
+
 // The square of cells that a map has in view. With an even side, the extra column and row are at
 // the left and the top.
 pub data View { center: Cell, side: Side }
@@ -25,6 +29,13 @@ pub fn View.index_of(self, cell: Cell) -> Int {
   require @has(cell)
 
   (cell.y - @top()) * @side + (cell.x - @left())
+}
+
+pub fn View.cell_at(self, index: Int) -> Cell {
+  require 0 <= index < @side * @side
+  claim @has(result) and @index_of(result) == index
+
+  Cell { x: @left() + index % @side, y: @top() + index / @side }
 }
 
 test "a view reaches half of its side each way" {

@@ -1,22 +1,27 @@
 // The old map and the new one, after the same scan.
-import ./geometry { View }
+import ./geometry { Cell, View }
 import ./snapshot { Snapshot }
 
 pub data Maps { old_map: Snapshot, new_map: Snapshot } where old_map.view == new_map.view
 
 pub fn Maps.view(self) -> View { @new_map.view }
 
-pub fn Maps.count_differences(self) -> Int {
-  claim result
-    == range_list(0, @new_map.cells.size).count(at => @old_map.cells[at] != @new_map.cells[at])
+// Returns the cells whose evidence differs, row by row.
+pub fn Maps.differences(self) -> List<Cell> {
+  claim every cell: Cell { result.has(cell) == (@old_map.at(cell) != @new_map.at(cell)) }
 
   // The maps are said to agree exactly when they're the same.
-  claim (result == 0) == (@old_map == @new_map)
+  claim result.is_empty() == (@old_map == @new_map)
 
-  var count = 0
-  for at, evidence in @new_map.cells {
-    if @old_map.cells[at] != evidence { count += 1 }
+  var cells = List<Cell>()
+  for index, evidence in @new_map.cells {
+    invariant cells.is_empty() == (@old_map.cells[..index] == @new_map.cells[..index])
+    invariant every cell: Cell {
+      cells.has(cell) == (@old_map.at(cell) != @new_map.at(cell) and @view().index_of(cell) < index)
+    }
+
+    if @old_map.cells[index] != evidence { cells.push(@view().cell_at(index)) }
   }
 
-  count
+  cells
 }

@@ -1,4 +1,5 @@
 // Decides what to say about each scan of a drive, and about the whole of it.
+import ./drawing
 import ./maps { Maps }
 
 pub table Verdict | exit_code: u8 {
@@ -13,16 +14,18 @@ pub fn Report.new() -> Report { Report {} }
 // Takes the maps after the next scan, and returns the paragraphs to print about them.
 pub fn Report.add(edit self, maps: Maps) -> List<Text> {
   @scans += 1
-  differences = maps.count_differences()
-  if differences == 0 { return [] }
+  differences = maps.differences()
+  if differences.is_empty() { return [] }
 
   var paragraphs = List<Text>()
   if @differing_scans == 0 {
-    paragraphs.push("Scan {@scans}: the maps first differ, in {cells(differences)}.")
+    paragraphs.push("Scan {@scans}: the maps first differ, in {cells(differences.size)}.")
+    paragraphs.push(drawing.whole_maps(maps))
+    paragraphs.push(drawing.evidence_table(maps, differences))
   }
 
   @differing_scans += 1
-  @most_differences = max(@most_differences, differences)
+  @most_differences = max(@most_differences, differences.size)
   paragraphs
 }
 

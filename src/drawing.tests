@@ -1,0 +1,24 @@
+import ./sketches { sketch }
+
+test "the maps are drawn side by side, with each difference marked" {
+  maps = sketch("#N?\n..+\nO..")
+  expect whole_maps(maps) == """
+    old    new
+    +---+  +---+
+    |#o |  |#X |
+    |.@X|  |.@X|
+    |X..|  |?..|
+    +---+  +---+
+    @ robot   # obstacle   . free   (blank) unknown
+    Where the evidence differs:   X obstacle   o free   ? unknown
+    The robot is at (1, 1). x grows to the right, and y downward.
+    """
+  expect evidence_table(maps, maps.differences()).lines() == [
+    "        cell   old   new",
+    "      (1, 0)    -8    20",
+    "      (2, 1)    12    20",
+    "      (0, 2)    20     0",
+  ]
+}
+
+test "the robot doesn't hide a difference" { expect whole_maps(sketch("N")).contains("|o|  |X|") }

@@ -1,0 +1,26 @@
+// Builds small maps for tests from rows of text, with the top left cell at (0, 0).
+import ./evidence { Evidence }
+import ./geometry { Cell, View }
+import ./maps { Maps }
+import ./snapshot { Snapshot }
+
+// `#` is an obstacle on both maps, `O` on just the old one, and `N` on just the new one. `.` is
+// free, `?` is unknown, and `+` is an obstacle that the new map is surer of.
+table evidence_pair(mark: u8) -> (Evidence, Evidence) {
+  '#'  => (20, 20)
+  'O'  => (20, 0)
+  'N'  => (-8, 20)
+  '+'  => (12, 20)
+  '?'  => (0, 0)
+  else => (-8, -8)
+}
+
+pub fn sketch(text: Str) -> Maps {
+  rows = text.lines()
+  view = View { center: Cell { x: rows.size / 2, y: rows.size / 2 }, side: rows.size }
+  pairs = rows.join("").bytes.map(mark => evidence_pair(mark))
+  Maps {
+    old_map: Snapshot { view, cells: pairs.map(pair => pair.0) },
+    new_map: Snapshot { view, cells: pairs.map(pair => pair.1) },
+  }
+}
