@@ -1,0 +1,28 @@
+import ./sketches { sketch }
+
+fn cell(x: Int, y: Int) -> Cell { Cell { x, y } }
+
+// A map with a wall across its middle, and unknown cells around it.
+fn plan_with_wall(wall: Str) -> FloorPlan {
+  open_rows = "???????\n".repeat(3)
+  FloorPlan.new(sketch("{open_rows}{wall}\n{open_rows}").new_map)
+}
+
+test "the robot needs a cell to spare around its center" {
+  plan = plan_with_wall("...#...")
+  expect not plan.fits(cell(each(2..5), each(2..5)))
+  expect plan.fits(cell(each(1, 5), 3)) and plan.fits(cell(3, each(1, 5)))
+  expect plan.fits(cell(0, 0)) and not plan.fits(cell(-1, 0))
+}
+
+test "it gets through a doorway of three cells, but not one of two" {
+  expect plan_with_wall("##...##").steps_between(cell(3, 0), cell(3, 6)) == 6
+  expect plan_with_wall("...####").steps_between(cell(3, 0), cell(3, 6)) == 10
+  expect plan_with_wall("##..###").steps_between(cell(3, 0), cell(3, 6)) is none
+}
+
+test "a route goes step by step from its start to its end" {
+  plan = plan_with_wall("##...##")
+  route = Flood.fill(cell(2, 1), next => plan.fits(next)).route_to(cell(3, 3))
+  expect route == [cell(2, 1), cell(3, 1), cell(3, 2), cell(3, 3)]
+}
