@@ -4,6 +4,11 @@ import ./snapshot { Snapshot }
 
 pub data Maps { old_map: Snapshot, new_map: Snapshot } where old_map.view == new_map.view
 
+pub table Version | word: Str | other_word: Str {
+  old_map         | "old"     | "new"
+  new_map         | "new"     | "old"
+}
+
 pub fn Maps.view(self) -> View { @new_map.view }
 
 // Returns the cells whose evidence differs, row by row.
