@@ -1,29 +1,66 @@
 // Draws the two maps side by side, as text.
 import ./evidence { Evidence, is_obstacle, unknown }
-import ./geometry { Cell }
-import ./maps { Maps }
+import ./geometry { Cell, View }
+import ./maps { Maps, Version }
+import ./passages { Passage }
 import ./snapshot { Snapshot }
 
-const legend = "@ robot   # obstacle   . free   (blank) unknown"
-const difference_legend = "Where the evidence differs:   X obstacle   o free   ? unknown"
+pub const legend = """
+  @ robot   # obstacle   . free   (blank) unknown   * route through a passage
+  Where the evidence differs:   X obstacle   o free   ? unknown
+  x grows to the right, and y downward.
+  """
+
+// How many cells a close-up shows on each side of a route.
+const margin = 5
 
 // The cells to draw, including those at the edges.
 type Area { left: Int, top: Int, right: Int, bottom: Int }
 
 pub fn whole_maps(maps: Maps) -> Text {
   view = maps.view()
-  area = Area {
-    left: view.left(),
-    top: view.top(),
-    right: view.left() + view.side - 1,
-    bottom: view.top() + view.side - 1,
+  area = area_around([view.center], view.side, view)
+  side_by_side(
+    panel("old", area, cell => "{symbol(maps.old_map, maps.new_map, cell)}"),
+    panel("new", area, cell => "{symbol(maps.new_map, maps.old_map, cell)}"),
+  )
+}
+
+// Shows the passage's route on the map that leaves it open. There's room here to give each cell two
+// columns, which makes it square.
+pub fn close_up(maps: Maps, passage: Passage) -> Text {
+  area = area_around(passage.route, margin, maps.view())
+  side_by_side(
+    close_up_panel(:old_map, maps.old_map, maps.new_map, passage, area),
+    close_up_panel(:new_map, maps.new_map, maps.old_map, passage, area),
+  )
+}
+
+fn close_up_panel(
+  version: Version,
+  map: Snapshot,
+  other: Snapshot,
+  passage: Passage,
+  area: Area,
+) -> List<Text> {
+  is_open = version == passage.open_on
+  title = "{version.word}: {if is_open { "open" } else { "blocked" }}"
+  panel(title, area, cell => {
+    if is_open and passage.route.has(cell) { "* " } else { "{symbol(map, other, cell)} " }
+  })
+}
+
+// The part of the view that's within reach of the rectangle around the cells.
+fn area_around(cells: [Cell], reach: Int, view: View) -> Area {
+  var area = Area { left: cells[0].x, top: cells[0].y, right: cells[0].x, bottom: cells[0].y }
+  for cell in cells {
+    area.left = min(area.left, max(cell.x - reach, view.left()))
+    area.top = min(area.top, max(cell.y - reach, view.top()))
+    area.right = max(area.right, min(cell.x + reach, view.left() + view.side - 1))
+    area.bottom = max(area.bottom, min(cell.y + reach, view.top() + view.side - 1))
   }
 
-  picture = side_by_side(
-    panel("old", area, cell => symbol(maps.old_map, maps.new_map, cell)),
-    panel("new", area, cell => symbol(maps.new_map, maps.old_map, cell)),
-  )
-  "{picture}\n{legend}\n{difference_legend}\nThe robot is at {view.center}. x grows to the right, and y downward."
+  area
 }
 
 pub fn evidence_table(maps: Maps, cells: [Cell]) -> Text {
@@ -62,18 +99,16 @@ fn symbol(map: Snapshot, other: Snapshot, cell: Cell) -> Char {
 }
 
 // Returns the lines of a framed map.
-fn panel(title: Str, area: Area, symbol_at: fn(Cell) -> Char) -> List<Text> {
-  width = area.right - area.left + 1
-  border = "+{"-".repeat(width)}+"
-  var lines: List<Text> = [title.pad_end(border.size), border]
+fn panel(title: Str, area: Area, draw: fn(Cell) -> Text) -> List<Text> {
+  var rows = List<Text>()
   for y in area.top..=area.bottom {
-    var line = "|"
-    for x in area.left..=area.right { line.push_char(symbol_at(Cell { x, y })) }
-    lines.push(line + "|")
+    var row = "|"
+    for x in area.left..=area.right { row.add(draw(Cell { x, y })) }
+    rows.push(row + "|")
   }
 
-  lines.push(border)
-  lines
+  border = "+{"-".repeat(rows[0].size - 2)}+"
+  [title.pad_end(border.size), border] + rows + [border]
 }
 
 fn side_by_side(left: [Text], right: [Text]) -> Text {

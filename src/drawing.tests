@@ -9,9 +9,6 @@ test "the maps are drawn side by side, with each difference marked" {
     |.@X|  |.@X|
     |X..|  |?..|
     +---+  +---+
-    @ robot   # obstacle   . free   (blank) unknown
-    Where the evidence differs:   X obstacle   o free   ? unknown
-    The robot is at (1, 1). x grows to the right, and y downward.
     """
   expect evidence_table(maps, maps.differences()).lines() == [
     "        cell   old   new",

@@ -26,3 +26,10 @@ test "a number that's out of range is refused" {
   Env.arguments = [each("--size=0", "--size=4097", "--scans=0", "--seed=x")]
   expect main() == 2 and Stdout.out == ""
 }
+
+test "a passage that only one map leaves open is drawn, and sets the exit code" {
+  Env.arguments = ["--scans", "20"]
+  expect main() == 3
+  expect Stdout.out.contains("Scan 19: only the old map leaves a passage open")
+  expect Stdout.out.contains("old: open") and Stdout.out.ends_with("1 passage is drawn above.\n")
+}

@@ -1,43 +1,105 @@
 // Decides what to say about each scan of a drive, and about the whole of it.
 import ./drawing
-import ./maps { Maps }
+import ./geometry { Cell }
+import ./maps { Maps, Version }
+import ./passages { Passage }
 
+// 2 is for a mistake in the command line.
 pub table Verdict | exit_code: u8 {
   agree           | 0
   differ          | 1
+  block_a_route   | 3
 }
 
-pub type Report { scans: Int = 0, differing_scans: Int = 0, most_differences: Int = 0 }
+pub type Report {
+  scans: Int = 0,
+  differing_scans: Int = 0,
+  most_differences: Int = 0,
+  scans_with_passage: Int = 0,
+  passages_drawn: Int = 0,
+
+  // A passage lasts for many scans, and its edges shift. So it isn't drawn again while it overlaps
+  // the gap of one that was drawn, and that hasn't scrolled out of view.
+  drawn_gaps: Set<(Version, Cell)> = Set(),
+}
 
 pub fn Report.new() -> Report { Report {} }
 
 // Takes the maps after the next scan, and returns the paragraphs to print about them.
 pub fn Report.add(edit self, maps: Maps) -> List<Text> {
   @scans += 1
+  @drawn_gaps.retain(((_, cell)) => maps.view().has(cell))
   differences = maps.differences()
   if differences.is_empty() { return [] }
 
   var paragraphs = List<Text>()
   if @differing_scans == 0 {
-    paragraphs.push("Scan {@scans}: the maps first differ, in {cells(differences.size)}.")
-    paragraphs.push(drawing.whole_maps(maps))
-    paragraphs.push(drawing.evidence_table(maps, differences))
+    paragraphs.push(
+      "Scan {@scans}: the maps first differ, in {cell_count(differences.size)}. The robot is at {maps.view().center}."
+    )
+    paragraphs.append([
+      drawing.whole_maps(maps),
+      drawing.legend,
+      drawing.evidence_table(maps, differences),
+    ])
   }
 
   @differing_scans += 1
   @most_differences = max(@most_differences, differences.size)
+  paragraphs + @add_passages(maps)
+}
+
+fn Report.add_passages(edit self, maps: Maps) -> List<Text> {
+  found = passages.find(maps)
+  if not found.is_empty() { @scans_with_passage += 1 }
+
+  var paragraphs = List<Text>()
+  for passage in found {
+    if passage.gap.any(cell => @drawn_gaps.has((passage.open_on, cell))) { continue }
+    for cell in passage.gap { @drawn_gaps.add((passage.open_on, cell)) }
+    @passages_drawn += 1
+    paragraphs.append(["Scan {@scans}: {describe(passage)}", drawing.close_up(maps, passage)])
+  }
+
   paragraphs
 }
 
+fn describe(passage: Passage) -> Text {
+  steps = passage.route.size - 1
+  ends = "from {passage.route[0]} to {passage.route[steps]}"
+  way_round = match passage.way_round {
+    some(detour) => "the way round takes {detour}"
+    none => "there's no way round"
+  }
+
+  """
+    only the {passage.open_on.word} map leaves a passage open, {ends}.
+    It takes {steps} steps. On the {passage.open_on.other_word} map, {way_round}.
+    """
+}
+
 pub fn Report.verdict(self) -> Verdict {
-  if @differing_scans == 0 { :agree } else { :differ }
+  if @scans_with_passage > 0 {
+    :block_a_route
+  } else if @differing_scans > 0 {
+    :differ
+  } else {
+    :agree
+  }
 }
 
 pub fn Report.summary(self) -> Text {
-  if @verdict() == :agree { return "The maps agreed in every cell, for {scans(@scans)}." }
-
-  "The maps differed after {@differing_scans.with_commas()} of {scans(@scans)}, in up to {cells(@most_differences)}."
+  scans = @scans.with_noun("scan", "scans")
+  differed = "The maps differed after {@differing_scans.with_commas()} of {scans}, in up to {cell_count(@most_differences)}."
+  match @verdict() {
+    :agree => "The maps agreed in every cell, for {scans}."
+    :differ => "{differed}\nNo difference would block a route."
+    :block_a_route => {
+      blocked = @scans_with_passage.with_noun("scan", "scans")
+      drawn = @passages_drawn.with_noun("passage is", "passages are")
+      "{differed}\nA difference would block a route after {blocked}. {drawn} drawn above."
+    }
+  }
 }
 
-fn cells(count: Int) -> Text { count.with_noun("cell", "cells") }
-fn scans(count: Int) -> Text { count.with_noun("scan", "scans") }
+fn cell_count(count: Int) -> Text { count.with_noun("cell", "cells") }

@@ -22,7 +22,14 @@ expect_text() {
 expect_exit 0 --patched --scans 5000
 expect_text out 'The maps agreed in every cell'
 
-expect_exit 0 --patched --size 4096 --scans 5
+expect_exit 3
+expect_text out 'Scan 1: the maps first differ'
+expect_text out 'only the old map leaves a passage open'
+if grep -q '.\{81\}' out; then echo "a line is wider than 80 columns"; exit 1; fi
+
+# The largest map and the smallest.
+expect_exit 3 --size 4096 --scans 20
+expect_exit 0 --size 1
 
 expect_exit 2 --size 4097
 expect_text err '--size'

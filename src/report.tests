@@ -1,0 +1,51 @@
+import ./geometry { View }
+import ./sketches { sketch }
+import ./snapshot { Snapshot }
+
+fn maps_with_wall(wall: Str) -> Maps { sketch(".....\n?....\n{wall}\n.....\n.....") }
+
+test "a passage is drawn on the map that leaves it open" {
+  var report = Report.new()
+  _ = report.add(maps_with_wall("#+###"))
+  expect report.add(maps_with_wall("#.N.#")).join("\n") == """
+    Scan 2: only the old map leaves a passage open, from (2, 0) to (2, 4).
+    It takes 4 steps. On the new map, there's no way round.
+    old: open     new: blocked
+    +----------+  +----------+
+    |. . * . . |  |. . . . . |
+    |  . * . . |  |  . . . . |
+    |# . * . # |  |# . X . # |
+    |. . * . . |  |. . . . . |
+    |. . * . . |  |. . . . . |
+    +----------+  +----------+
+    """
+}
+
+test "the verdict is the worst of the whole drive" {
+  var report = Report.new()
+  expect report.add(maps_with_wall("#####")).is_empty() and report.verdict() == :agree
+
+  expect report.add(maps_with_wall("#+###"))[0]
+    == "Scan 2: the maps first differ, in 1 cell. The robot is at (2, 2)."
+  expect report.add(maps_with_wall("#++##")).is_empty() and report.verdict() == :differ
+  expect report.summary().lines()[1] == "No difference would block a route."
+
+  for wall in ["#.N.#", "#.N.#", "#####"] { _ = report.add(maps_with_wall(wall)) }
+  expect report.verdict() == :block_a_route
+  expect report.summary().lines() == [
+    "The maps differed after 4 of 6 scans, in up to 2 cells.",
+    "A difference would block a route after 2 scans. 1 passage is drawn above.",
+  ]
+}
+
+test "a passage is drawn again only if it changes maps, or has been out of view" {
+  var report = Report.new()
+  doorway = maps_with_wall("#.N.#")
+  expect report.add(doorway).any(paragraph => paragraph.contains("only the old map"))
+  expect report.add(doorway).is_empty()
+  expect report.add(maps_with_wall("#.O.#"))[0].contains("only the new map")
+
+  elsewhere = Snapshot { ..doorway.new_map, view: View { center: Cell { x: 9, y: 2 }, side: 5 } }
+  expect report.add(Maps { old_map: elsewhere, new_map: elsewhere }).is_empty()
+  expect report.add(doorway)[0].contains("only the old map")
+}
