@@ -43,8 +43,6 @@ pub fn Grid.snapshot(self) -> Snapshot {
 
     prove every cell: Cell {
       if @view.has(cell) { wraps_once(@view.left(), cell.x, side) }
-    } by {
-      columns_wrap_once(@view.left(), cell.x, side)
     }
 
     start = (@view.top() + row).floor_mod(side) * side
@@ -73,7 +71,6 @@ pub fn Grid.scroll_to(edit self, center: Cell) {
   next = View { center, side }
   (first_x, end_x) = entering(@view.left(), next.left(), side)
   for x in first_x..end_x {
-    invariant @view == old @view and @slots.size == side * side
     invariant every cell: Cell {
       if next.has(cell) {
         @slots[slot_of(cell, side)]
@@ -81,10 +78,9 @@ pub fn Grid.scroll_to(edit self, center: Cell) {
       }
     }
 
+    // Wiping this column touches no other that will be in view.
     prove every cell: Cell {
       if next.has(cell) and cell.x != x { cell.x.floor_mod(side) != x.floor_mod(side) }
-    } by {
-      neighbors_differ(cell.x, x, side)
     }
 
     wipe_column(edit @slots, side, x)
@@ -93,7 +89,6 @@ pub fn Grid.scroll_to(edit self, center: Cell) {
   spec before_rows = @slots
   (first_y, end_y) = entering(@view.top(), next.top(), side)
   for y in first_y..end_y {
-    invariant @view == old @view and @slots.size == side * side
     invariant every cell: Cell {
       if next.has(cell) {
         @slots[slot_of(cell, side)]
@@ -101,10 +96,9 @@ pub fn Grid.scroll_to(edit self, center: Cell) {
       }
     }
 
+    // Wiping this row touches no other that will be in view.
     prove every cell: Cell {
       if next.has(cell) and cell.y != y { cell.y.floor_mod(side) != y.floor_mod(side) }
-    } by {
-      neighbors_differ(cell.y, y, side)
     }
 
     wipe_row(edit @slots, side, y)
@@ -135,7 +129,6 @@ fn wipe_column(edit slots: [Evidence], side: Side, x: Int) {
       slots[at] == if at % side == column and at / side < row { unknown } else { (old slots)[at] }
     }
 
-    proof index_splits(row, column, side)
     slots[row * side + column] = unknown
   }
 }
@@ -152,14 +145,7 @@ fn wipe_row(edit slots: [Evidence], side: Side, y: Int) {
   }
 
   row = y.floor_mod(side)
-  for column in 0..side {
-    invariant every at in 0..slots.size {
-      slots[at] == if at / side == row and at % side < column { unknown } else { (old slots)[at] }
-    }
-
-    proof index_splits(row, column, side)
-    slots[row * side + column] = unknown
-  }
+  for column in 0..side { slots[row * side + column] = unknown }
 }
 
 // Moves all evidence one step toward unknown, so that what's out of sight is slowly forgotten.
@@ -200,7 +186,6 @@ pub fn Grid.record(edit self, trace: Trace) {
 
   hit_cells = Set.of(trace.hits)
   for at, passed in trace.passes {
-    invariant @view == old @view and @slots.size == @view.side * @view.side
     invariant every cell: Cell {
       if (old self).at(cell) is some(before) {
         @at(cell) is some(now)
@@ -219,7 +204,6 @@ pub fn Grid.record(edit self, trace: Trace) {
 
   spec cleared = self
   for at, hit in trace.hits {
-    invariant @view == old @view and @slots.size == @view.side * @view.side
     invariant every cell: Cell {
       if cleared.at(cell) is some(before) {
         @at(cell) is some(now) and now == with_hits(before, trace.hits[..at].count_of(cell))
@@ -230,6 +214,7 @@ pub fn Grid.record(edit self, trace: Trace) {
   }
 }
 
+// These spell out the tuning instead of sharing evidence.stet's, so that a slip there is caught.
 spec fn with_hits(before: Int, rays: Int) -> Int {
   if rays == 0 { before } else { min(max(before, 0) + 20 * rays, 60) }
 }
@@ -248,6 +233,7 @@ fn Grid.set(edit self, target: Cell, evidence: Evidence) {
       slot_of(cell, @view.side) != slot_of(target, @view.side)
     }
   } by {
+    // Two cells in view differ in their column or their row, and so do their slots.
     neighbors_differ(cell.x, target.x, @view.side)
     neighbors_differ(cell.y, target.y, @view.side)
   }
@@ -260,11 +246,9 @@ proof fn neighbors_differ(a: Int, b: Int, side: Side) {
   claim if a != b and -side < a - b < side { a.floor_mod(side) != b.floor_mod(side) }
 }
 
+// Going right from the view's left edge, the slots run to the end of their row, and then start
+// over.
 spec fn wraps_once(left: Int, x: Int, side: Side) -> Bool {
   unwrapped = left.floor_mod(side) + (x - left)
   x.floor_mod(side) == if unwrapped < side { unwrapped } else { unwrapped - side }
-}
-
-proof fn columns_wrap_once(left: Int, x: Int, side: Side) {
-  claim if left <= x < left + side { wraps_once(left, x, side) }
 }
