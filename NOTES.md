@@ -7,7 +7,8 @@
   traces it, so a later ray wears away an earlier one's hit. `--patched` mends that, and the two
   maps then have to agree everywhere.
 - **What is a passage?** The spec doesn't say. Here it's a gap that the robot fits through on one
-  map, where the other map has no way round, or only a long one. Unknown cells don't block it.
+  map, where the other map has no way round, or one that's over 12 steps longer. I chose the 12 so
+  that stepping round a person isn't flagged, and a 3 by 3 robot. Unknown cells don't block it.
 
 ## Rules that must always hold
 1. Cells that scroll into view always start as unknown.
@@ -17,3 +18,15 @@
 5. I'm never told that the maps agree when a cell differs, or that a cell differs when it doesn't.
 6. If I could drive between two places on one map but not on the other, and both maps have room for
    the robot at those places, a passage is flagged. Every passage that's flagged is real.
+
+## Other rules
+- Each scan scrolls the map to the robot, then fades it, and then adds the rays.
+- Every ray counts, so a cell that three rays hit gains three times as much.
+- Evidence that fades or is cleared to exactly 0 is unknown, like a cell that was never seen.
+- The part of a ray that's off the map is dropped.
+- On a map with an even size, the extra column and row are at the left and the top.
+- A route moves up, down, left or right, and keeps the robot's center on the map.
+- A passage is flagged wherever it is on the map, even if the robot can't get to it.
+- A passage that overlaps one already drawn for the same map isn't drawn, until that place has
+  scrolled out of view. The summary and the exit code still count the scan.
+- The C module takes a size of up to 4,096 cells, so the command does too.
