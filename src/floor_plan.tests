@@ -1,3 +1,4 @@
+import ./evidence { Evidence }
 import ./sketches { sketch }
 
 fn cell(x: Int, y: Int) -> Cell { Cell { x, y } }
@@ -13,6 +14,12 @@ test "the robot needs a cell to spare around its center" {
   expect not plan.fits(cell(each(2..5), each(2..5)))
   expect plan.fits(cell(each(1, 5), 3)) and plan.fits(cell(3, each(1, 5)))
   expect plan.fits(cell(0, 0)) and not plan.fits(cell(-1, 0))
+}
+
+test "the faintest obstacle takes up room, and a free or unknown cell doesn't" {
+  evidence = Evidence(each(-60..61))
+  plan = FloorPlan.new(Snapshot { view: View { center: cell(0, 0), side: 1 }, cells: [evidence] })
+  expect plan.fits(cell(0, 0)) == (evidence <= 0)
 }
 
 test "it gets through a doorway of three cells, but not one of two" {

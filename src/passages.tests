@@ -14,7 +14,8 @@ fn maps_with_wall(wall: Str) -> Maps {
 }
 
 test "a doorway that only one map closes is a passage on the other" {
-  (wall, open_on) = each(("##.N.##", Version.old_map), ("##.O.##", Version.new_map))
+  (wall, open_on) =
+    each(("##.N.##", Version.old_map), ("##.n.##", Version.old_map), ("##.O.##", Version.new_map))
   [passage] = find(maps_with_wall(wall)) else panic("expected one passage")
   expect passage.open_on == open_on and passage.way_round is none
   expect passage.route == List.filled_by(5, step => cell(3, 1 + step))
@@ -36,9 +37,17 @@ test "differences that block no route aren't passages" {
   expect find(maps_with_wall(wall)).is_empty()
 }
 
+// Two routes between the same cells always differ by an even number of steps. So these ways round,
+// which are 12 and 14 steps longer, are the nearest on each side of the limit.
 test "a way round counts as a blockage once it's over 12 steps longer" {
   expect find(maps_with_wall("#.N.###...##")).is_empty()
   expect find(maps_with_wall("#.N.####...#")).map(passage => passage.way_round) == [18]
+}
+
+test "the route that's shown is the shortest of those that are blocked" {
+  // The robot can cross this doorway straight, in 4 steps, or from corner to corner, in 6.
+  [passage] = find(maps_with_wall("#.NNN.#")) else panic("expected one passage")
+  expect passage.route == List.filled_by(5, step => cell(passage.route[0].x, 1 + step))
 }
 
 // The slow, plain model. It shares no code with the search.

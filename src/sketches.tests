@@ -5,11 +5,13 @@ import ./maps { Maps }
 import ./snapshot { Snapshot }
 
 // `#` is an obstacle on both maps, `O` on just the old one, and `N` on just the new one. `.` is
-// free, `?` is unknown, and `+` is an obstacle that the new map is surer of.
+// free, `?` is unknown, and `+` is an obstacle that the new map is surer of. `n` is an obstacle
+// that has faded from the old map, and has one scan left on the new.
 table evidence_pair(mark: u8) -> (Evidence, Evidence) {
   '#'  => (20, 20)
   'O'  => (20, 0)
   'N'  => (-8, 20)
+  'n'  => (0, 1)
   '+'  => (12, 20)
   '?'  => (0, 0)
   else => (-8, -8)
