@@ -1,6 +1,11 @@
 import random
+import ./drive { Drive }
+import ./evidence { Evidence }
+import ./geometry { View }
 import ./sketches { sketch }
+import ./slow_routes { Crossing, beside, crossings_of, distances, parts_of, room_on }
 import ./snapshot { Snapshot }
+import ./trial { Trial }
 
 fn cell(x: Int, y: Int) -> Cell { Cell { x, y } }
 
@@ -50,75 +55,108 @@ test "the route that's shown is the shortest of those that are blocked" {
   expect passage.route == List.filled_by(5, step => cell(passage.route[0].x, 1 + step))
 }
 
-// The slow, plain model. It shares no code with the search.
-fn has_room(map: Snapshot, x: Int, y: Int) -> Bool {
-  for dy in -1..=1 {
-    for dx in -1..=1 {
-      if map.at(cell(x + dx, y + dy)) is some(evidence) and evidence > 0 { return false }
-    }
-  }
-
-  true
-}
-
-const side = 9
-const no_route = 1000
-
-// The steps between each pair of cells, by Floyd and Warshall's algorithm.
-fn all_distances(map: Snapshot) -> List<List<Int>> {
-  room = List.filled_by(side * side, at => has_room(map, at % side, at / side))
-  var distances = List.filled_by(room.size, a => List.filled_by(room.size, b => {
-    apart = (a % side - b % side).abs() + (a / side - b / side).abs()
-    if room[a] and room[b] and apart <= 1 { apart } else { no_route }
-  }))
-
-  cells = List.filled_by(room.size, at => at).filter(at => room[at])
-  for via in cells {
-    for a in cells {
-      for b in cells {
-        distances[a][b] = min(distances[a][b], distances[a][via] + distances[via][b])
-      }
-    }
-  }
-
-  distances
-}
-
-fn index(place: Cell) -> Int { place.y * side + place.x }
-
-test "no blocked route is missed, and each passage is real" (seed: Int) {
-  var rng = random.new(seed), text = ""
-  for at in 0..side * side {
-    text.push(if rng.below(10) == 0 { "##NO".bytes[rng.below(4)] } else { '.' })
-    if at % side == side - 1 { text.push('\n') }
-  }
-
-  maps = sketch(text)
+// Compares what's found with the slow model, and returns all the crossings that the model tried.
+fn check_against_model(maps: Maps) -> List<Crossing> {
   passages = find(maps)
-  on_old = all_distances(maps.old_map)
-  on_new = all_distances(maps.new_map)
+  on_old = room_on(maps.old_map)
+  on_new = room_on(maps.new_map)
+  var tried = List<Crossing>()
   for (version, open, closed) in [
     (Version.old_map, on_old, on_new),
     (Version.new_map, on_new, on_old),
   ] {
     found = passages.filter(passage => passage.open_on == version)
-    for a in 0..side * side {
-      for b in 0..a {
-        is_cut_off = closed[a][a] == 0 and closed[b][b] == 0 and closed[a][b] == no_route
-        if not is_cut_off or open[a][b] == no_route { continue }
+    check_none_is_cut_off(found, open, closed)
+    for passage in found { check_is_real(passage, open, closed) }
 
-        // A passage has to be flagged in the part of the open map that holds both places.
-        expect found.any(passage => open[a][index(passage.route[0])] < no_route)
-      }
+    // A gap is flagged once if any crossing is blocked, with the shortest, and otherwise not at
+    // all.
+    gaps = parts_of(open.difference(closed))
+    expect found.all(passage => gaps.has(Set.of(passage.gap)))
+    for gap in gaps {
+      crossings = crossings_of(gap, open, closed)
+      blocked = crossings.filter(crossing => crossing.extra_steps is not some(..=12))
+      shown = found.filter(passage => Set.of(passage.gap) == gap)
+      expect shown.map(passage => passage.route.size - 1)
+        == blocked.map(crossing => crossing.steps).sorted().first_items(1)
+      tried.append(crossings)
     }
+  }
 
-    for passage in found {
-      route = passage.route.map(place => index(place))
-      for step in 1..route.size { expect open[route[step - 1]][route[step]] == 1 }
-      (start, end) = (route[0], route[route.size - 1])
-      expect closed[start][start] == 0 and closed[end][end] == 0
-      expect closed[start][end] > route.size - 1 + 12
-      expect (passage.way_round else no_route) == closed[start][end]
+  tried
+}
+
+// If the closed map splits a part of the open one, a passage has to be flagged in that part.
+fn check_none_is_cut_off(found: [Passage], open: Set<Cell>, closed: Set<Cell>) {
+  closed_parts = parts_of(closed)
+  for part in parts_of(open) {
+    if closed_parts.count(piece => piece.has_any(part)) > 1 {
+      expect found.any(passage => part.has(passage.route[0]))
+    }
+  }
+}
+
+fn check_is_real(passage: Passage, open: Set<Cell>, closed: Set<Cell>) {
+  route = passage.route
+  expect route.all(place => open.has(place)) and route.any(place => passage.gap.has(place))
+  for step in 1..route.size { expect beside(route[step - 1]).has(route[step]) }
+
+  (start, end) = (route[0], route[route.size - 1])
+  expect closed.has(start) and closed.has(end)
+  expect passage.way_round == distances(start, closed).get(end)
+  if passage.way_round is some(steps) { expect steps > route.size - 1 + 12 }
+}
+
+// Maps of any size up to 22, anywhere in the world, with posts, and walls that have holes. An
+// obstacle has any strength, and some are on only one map.
+fn random_maps(seed: Int) -> Maps {
+  var rng = random.new(seed)
+  side = 1 + rng.below(22)
+  spread = [10, 999_999_900][rng.below(2)]
+  center = cell(rng.below(2 * spread) - spread, rng.below(2 * spread) - spread)
+
+  var is_taken = List.filled_by(side * side, _ => rng.below(side * side) < 8)
+  for _ in 0..rng.below(4) {
+    (line, is_row) = (rng.below(side), rng.below(2) == 0)
+    for along in rng.below(side / 3 + 1)..side - rng.below(side / 3 + 1) {
+      is_taken[if is_row { line * side + along } else { along * side + line }] = true
+    }
+  }
+
+  var old_cells = List<Evidence>(), new_cells = List<Evidence>(), hole = 0
+  for has_obstacle in is_taken {
+    if has_obstacle and rng.below(3) == 0 { hole = rng.below(4) }
+    obstacle = Evidence(1 + rng.below([3, 60][rng.below(2)]))
+    free = Evidence(-rng.below(3))
+    old_cells.push(if has_obstacle and hole != 1 { obstacle } else { free })
+    new_cells.push(if has_obstacle and hole != 2 { obstacle } else { free })
+  }
+
+  view = View { center, side }
+  Maps {
+    old_map: Snapshot { view, cells: old_cells },
+    new_map: Snapshot { view, cells: new_cells },
+  }
+}
+
+test "the passages on random maps are the model's" (seed: Int) {
+  _ = check_against_model(random_maps(seed))
+}
+
+test "random maps have crossings that are cut off, and some on each side of the limit" {
+  crossings = List.filled_by(40, seed => random_maps(seed)).flat_map(check_against_model)
+  extra_steps = crossings.map(crossing => crossing.extra_steps)
+  expect extra_steps.has(none) and extra_steps.has(12) and extra_steps.has(14)
+}
+
+test "the passages on a drive are the model's" {
+  var drive = Drive.new(1), trial = Trial.new(View { center: cell(0, 0), side: 37 }, false)
+  for number in 1..=72 {
+    maps = trial.feed(drive.next_scan())
+
+    // These scans have a way round that's far off, two that are cut off, and one that's just over.
+    if [19, 47, 72].has(number) {
+      expect check_against_model(maps).any(crossing => crossing.extra_steps is not some(..=12))
     }
   }
 }
