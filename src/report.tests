@@ -49,3 +49,43 @@ test "a passage is drawn again only if it changes maps, or has been out of view"
   expect report.add(Maps { old_map: elsewhere, new_map: elsewhere }).is_empty()
   expect report.add(doorway)[0].contains("only the old map")
 }
+
+// Maps with a wall across row 2, and room for a passage at each end of it.
+fn maps_with_long_wall(wall: Str) -> Maps {
+  floor = "...........\n"
+  sketch("{floor.repeat(2)}{wall}\n{floor.repeat(8)}")
+}
+
+// The first line of what's said about each passage that's drawn.
+fn headlines(paragraphs: [Text]) -> List<Text> {
+  paragraphs.filter(text => text.contains("passage open")).map(text => copy text.lines()[0])
+}
+
+test "a passage that was drawn before doesn't hide a new one in the same scan" {
+  (first_wall, second_x) = each(("#.N.#######", 8), ("#######.N.#", 2))
+  var report = Report.new()
+  expect headlines(report.add(maps_with_long_wall(first_wall))).size == 1
+  expect headlines(report.add(maps_with_long_wall("#.N.###.N.#")))
+    == ["Scan 2: only the old map leaves a passage open, from ({second_x}, 0) to ({second_x}, 4)."]
+  expect report.summary().ends_with("after 2 scans. 2 passages are drawn above.")
+}
+
+test "two new passages are both drawn, and their scan is counted once" {
+  var report = Report.new()
+  expect headlines(report.add(maps_with_long_wall("#.N.###.N.#"))).size == 2
+  expect report.summary().ends_with("after 1 scan. 2 passages are drawn above.")
+}
+
+test "a passage whose edge has shifted isn't drawn again, but its scan is counted" {
+  var report = Report.new()
+  expect headlines(report.add(maps_with_long_wall("#.NN.######"))).size == 1
+  shifted = each("#.NNN.#####", "##.NN.#####", ".NN.#######", "##.N.######")
+  expect report.add(maps_with_long_wall(shifted)).is_empty()
+  expect report.summary().ends_with("after 2 scans. 1 passage is drawn above.")
+}
+
+test "a passage with a way round says how long that is" {
+  var report = Report.new()
+  expect report.add(maps_with_long_wall("#.N.#####.."))
+    .any(text => text.ends_with("It takes 4 steps. On the new map, the way round takes 20."))
+}
