@@ -1,3 +1,4 @@
+import ./passages { find }
 import ./sketches { sketch }
 
 test "the maps are drawn side by side, with each difference marked" {
@@ -19,3 +20,26 @@ test "the maps are drawn side by side, with each difference marked" {
 }
 
 test "the robot doesn't hide a difference" { expect whole_maps(sketch("N")).contains("|o|  |X|") }
+
+test "a close-up shows five cells on each side of the route, or up to the map's edge" {
+  floor = "...............\n"
+  maps = sketch("{floor.repeat(3)}########.O.####\n{floor.repeat(11)}")
+  expect close_up(maps, find(maps)[0]) == """
+    old: blocked              new: open
+    +----------------------+  +----------------------+
+    |. . . . . . . . . . . |  |. . . . . . . . . . . |
+    |. . . . . . . . . . . |  |. . . . . * . . . . . |
+    |. . . . . . . . . . . |  |. . . . . * . . . . . |
+    |# # # # . X . # # # # |  |# # # # . * . # # # # |
+    |. . . . . . . . . . . |  |. . . . . * . . . . . |
+    |. . . . . . . . . . . |  |. . . . . * . . . . . |
+    |. . . . . . . . . . . |  |. . . . . . . . . . . |
+    |. . . @ . . . . . . . |  |. . . @ . . . . . . . |
+    |. . . . . . . . . . . |  |. . . . . . . . . . . |
+    |. . . . . . . . . . . |  |. . . . . . . . . . . |
+    |. . . . . . . . . . . |  |. . . . . . . . . . . |
+    +----------------------+  +----------------------+
+    """
+}
+
+test "the faintest obstacle is drawn as one" { expect whole_maps(sketch("n")).contains("|?|  |X|") }

@@ -33,3 +33,40 @@ test "a passage that only one map leaves open is drawn, and sets the exit code" 
   expect Stdout.out.contains("Scan 19: only the old map leaves a passage open")
   expect Stdout.out.contains("old: open") and Stdout.out.ends_with("1 passage is drawn above.\n")
 }
+
+// Runs main, and returns what that run printed.
+fn output_of(arguments: List<Text>) -> Text {
+  Env.arguments = arguments
+  Stdout.out = []
+  _ = main()
+  Stdout.out.utf8_lossy()
+}
+
+test "--seed chooses the drive, and is 1 by default" {
+  outputs = ["1", "2", "-1", "4294967297"].map(seed => output_of(["--scans=3", "--seed={seed}"]))
+  expect Set.of(outputs).size == 4
+  expect output_of(["--scans=3"]) == outputs[0]
+}
+
+test "--size sets the width and height of the maps, and is 37 by default" {
+  size = each(24, 37, 38, 100)
+  lines = output_of(if size == 37 { ["--scans=1"] } else { ["--scans=1", "--size={size}"] }).lines()
+  border = "+{"-".repeat(size)}+"
+  expect lines[3] == "{border}  {border}" and lines[4 + size] == lines[3]
+}
+
+const readme: [u8] = embed "../README.md"
+
+test "README.md's example is what a drive with no options prints" {
+  example = readme.utf8_lossy().cut_text("\n    Scan 98:").1 else panic("the example has moved")
+  indented = "Scan 98:{example.cut_text("\n\n`@` is the robot").0}"
+  expect indented.lines().size == 19
+
+  output = output_of([])
+  expect output.contains("\n\n{indented.replace("\n    ", "\n")}\n\n")
+  expect output.ends_with("""
+    The maps differed after 200 of 200 scans, in up to 43 cells.
+    A difference would block a route after 45 scans. 13 passages are drawn above.
+
+    """)
+}

@@ -29,6 +29,8 @@ if grep -q '.\{81\}' out; then echo "a line is wider than 80 columns"; exit 1; f
 
 # The largest map and the smallest.
 expect_exit 3 --size 4096 --scans 20
+border=$(sed -n 4p out)
+if [ "${#border}" != 8198 ]; then echo "the two maps aren't 4,096 cells wide"; exit 1; fi
 expect_exit 0 --size 1
 
 expect_exit 2 --size 4097
