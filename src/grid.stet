@@ -152,9 +152,7 @@ fn wipe_row(edit slots: [Evidence], side: Side, y: Int) {
 pub fn Grid.fade(edit self) {
   claim @view == old @view
   claim every cell: Cell {
-    if (old self).at(cell) is some(before) {
-      @at(cell) == if before > 0 { before - 1 } else if before < 0 { before + 1 } else { 0 }
-    }
+    if (old self).at(cell) is some(before) { @at(cell) is some(after) and after == faded(before) }
   }
 
   for edit slot in @slots { slot = after_fade(slot) }
@@ -215,11 +213,15 @@ pub fn Grid.record(edit self, trace: Trace) {
 }
 
 // These spell out the tuning instead of sharing evidence.stet's, so that a slip there is caught.
-spec fn with_hits(before: Int, rays: Int) -> Int {
+pub spec fn with_hits(before: Int, rays: Int) -> Int {
   if rays == 0 { before } else { min(max(before, 0) + 20 * rays, 60) }
 }
 
-spec fn with_passes(before: Int, rays: Int) -> Int { max(before - 8 * rays, -60) }
+pub spec fn with_passes(before: Int, rays: Int) -> Int { max(before - 8 * rays, -60) }
+
+pub spec fn faded(before: Int) -> Int {
+  if before > 0 { before - 1 } else if before < 0 { before + 1 } else { 0 }
+}
 
 fn Grid.set(edit self, target: Cell, evidence: Evidence) {
   require @view.has(target)

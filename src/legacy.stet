@@ -8,6 +8,7 @@ pub foreign type OldGrid
 pub port Legacy {
   // Ray tracing is the part of the old module that's kept.
   trace(scan: Scan) readonly -> Trace
+    guarded claim result.hits == scan.hit_cells()
 
   // These are the parts that Grid replaces. They only run to be compared with it.
   OldGrid.new(view: View) -> OldGrid

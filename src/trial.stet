@@ -1,6 +1,6 @@
 // Runs the old module and the new grid side by side.
-import ./geometry { View }
-import ./grid { Grid }
+import ./geometry { Cell, View }
+import ./grid { Grid, faded, with_hits, with_passes }
 import ./legacy { Legacy, OldGrid }
 import ./maps { Maps }
 import ./scan { Scan }
@@ -8,11 +8,56 @@ import ./scan { Scan }
 pub type Trial { old_grid: OldGrid, grid: Grid, is_patched: Bool }
 
 pub fn Trial.new(view: View, is_patched: Bool) -> Trial {
+  claim result.grid.view == view and result.is_patched == is_patched
+  claim every cell: Cell {
+    if view.has(cell) { result.grid.at(cell) == 0 }
+  }
+
   Trial { old_grid: OldGrid.new(view), grid: Grid.new(view), is_patched }
 }
 
 // Fading comes before the scan's evidence, so that what's just been seen is at full strength.
 pub fn Trial.feed(edit self, scan: Scan) -> Maps {
+  // The new map follows the robot, and it's what the next scan starts from.
+  claim result.new_map.view == View { center: scan.robot, side: old @grid.view.side }
+  claim @grid.view == result.new_map.view and @is_patched == old @is_patched
+  claim every cell: Cell { @grid.at(cell) == result.new_map.at(cell) }
+
+  // A cell starts from the evidence that it had, or from unknown if it has just scrolled into view.
+  // It fades once. Then it gets all of its hits, and only if it has none, the rays that passed.
+  claim any Legacy.trace(traced) returned trace {
+    traced == scan and every cell: Cell {
+      if result.new_map.at(cell) is some(after) {
+        start = faded((old @grid).at(cell) else 0)
+        hits = scan.hit_cells().count_of(cell)
+        after
+          == if hits > 0 {
+            with_hits(start, hits)
+          } else {
+            with_passes(start, trace.passes.count_of(cell))
+          }
+      }
+    }
+  }
+
+  // Whatever the sensor has just hit is an obstacle, if it's on the map.
+  claim every ray in scan.rays {
+    if ray.is_hit and result.new_map.view.has(ray.end) {
+      result.new_map.at(ray.end) is some(after) and after > 0
+    }
+  }
+
+  // The old module gets the same scan, in the same steps, and its own map is the one compared.
+  claim OldGrid.scroll_to.calls.size == 1 and OldGrid.fade.calls.size == 1
+  claim OldGrid.add_scan.calls.size == if old @is_patched { 0 } else { 1 }
+  claim OldGrid.add_scan_patched.calls.size == if old @is_patched { 1 } else { 0 }
+  claim before OldGrid.scroll_to(_, center) { center == scan.robot }
+  claim before OldGrid.fade(_) { OldGrid.scroll_to called }
+  claim before OldGrid.add_scan(_, given) { given == scan and OldGrid.fade called }
+  claim before OldGrid.add_scan_patched(_, given) { given == scan and OldGrid.fade called }
+  claim before OldGrid.snapshot(_) { OldGrid.add_scan called or OldGrid.add_scan_patched called }
+  claim any OldGrid.snapshot(_) returned map { map == result.old_map }
+
   @old_grid.scroll_to(scan.robot)
   @old_grid.fade()
   if @is_patched { @old_grid.add_scan_patched(scan) } else { @old_grid.add_scan(scan) }
