@@ -1,6 +1,7 @@
 // Where a map has room for the robot, and the routes between those cells. The robot covers 3 by 3
 // cells, and a step takes it one cell up, down, left or right.
 import ./evidence { is_obstacle }
+import ./flood { Flood }
 import ./geometry { Cell, View }
 import ./snapshot { Snapshot }
 
@@ -26,59 +27,6 @@ pub fn footprint(center: Cell) -> List<Cell> {
 
 pub fn FloorPlan.fits(self, center: Cell) -> Bool {
   @view.has(center) and @has_room[@view.index_of(center)]
-}
-
-pub fn neighbors(cell: Cell) -> [Cell; 4] {
-  [
-    Cell { x: cell.x, y: cell.y - 1 },
-    Cell { x: cell.x - 1, y: cell.y },
-    Cell { x: cell.x + 1, y: cell.y },
-    Cell { x: cell.x, y: cell.y + 1 },
-  ]
-}
-
-// A breadth-first search, which spreads one step at a time so that its caller can stop early.
-pub type Flood {
-  pub readonly steps_to: Map<Cell, Int>,
-  pub readonly steps: Int = 0,
-  frontier: List<Cell>,
-}
-
-pub fn Flood.new(start: Cell) -> Flood {
-  Flood { steps_to: Map.of_pairs([(start, 0)]), frontier: [start] }
-}
-
-// Spreads as far as it can.
-pub fn Flood.fill(start: Cell, can_enter: fn(Cell) -> Bool) -> Flood {
-  var flood = Flood.new(start)
-  while not flood.is_spent() { flood.spread(can_enter) }
-  flood
-}
-
-pub fn Flood.is_spent(self) -> Bool { @frontier.is_empty() }
-
-pub fn Flood.spread(edit self, can_enter: fn(Cell) -> Bool) {
-  @steps += 1
-  for cell in replace(edit @frontier, []) {
-    for next in neighbors(cell) {
-      if can_enter(next) and not @steps_to.has(next) {
-        @steps_to[next] = @steps
-        @frontier.push(next)
-      }
-    }
-  }
-}
-
-// A shortest route from the start to a cell that's been reached, including both.
-pub fn Flood.route_to(self, end: Cell) -> List<Cell> {
-  var route: List<Cell> = [end], cell = end
-  for steps in reverse 0..@steps_to[end] {
-    cell = neighbors(cell).first_where(next => @steps_to.get(next) == steps)
-      else panic("each cell was reached from a neighbor")
-    route.push(cell)
-  }
-
-  route.reversed()
 }
 
 // The length of the shortest route, or none if there isn't one. It searches from both ends, so that

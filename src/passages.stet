@@ -3,9 +3,10 @@
 // A gap is a connected patch of cells where the robot fits on one map and not on the other. Its
 // mouths are the cells beside it where the robot fits on both. The gap is a passage if it joins two
 // mouths between which the other map has no route, or only a much longer one.
-import ./floor_plan { Flood, FloorPlan, footprint, neighbors }
+import ./floor_plan { FloorPlan, footprint }
 import ./geometry { Cell }
 import ./maps { Maps, Version }
+import ./flood { Flood, neighbors }
 
 // Stepping round a person or a post takes up to this many extra steps, and blocks nothing.
 const max_sidestep = 12
