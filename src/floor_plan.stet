@@ -3,30 +3,72 @@
 import ./evidence { is_obstacle }
 import ./flood { Flood }
 import ./geometry { Cell, View }
+import ./routes { covers, has_room }
 import ./snapshot { Snapshot }
 
-pub type FloorPlan { view: View, has_room: List<Bool> }
+pub type FloorPlan { pub readonly map: ProofOnly<Snapshot>, view: View, room: List<Bool> }
+  claim @view == @map.view and @room.size == @view.side * @view.side
+  claim every cell: Cell {
+    if @view.has(cell) { @room[@view.index_of(cell)] == has_room(@map, cell) }
+  }
 
 // Only an obstacle takes up room. A cell that's unknown, or off the map, doesn't.
 pub fn FloorPlan.new(map: Snapshot) -> FloorPlan {
-  var has_room = List.filled(map.cells.size, true)
+  claim result.map == map
+
+  var room = List.filled(map.cells.size, true)
   for index, evidence in map.cells {
+    invariant room.size == map.cells.size
+    invariant every center: Cell {
+      if map.view.has(center) {
+        room[map.view.index_of(center)] == every cell: Cell {
+          if covers(center, cell) and map.view.has(cell) and map.view.index_of(cell) < index {
+            (map.at(cell) else 0) <= 0
+          }
+        }
+      }
+    }
+
     if not is_obstacle(evidence) { continue }
-    for cell in footprint(map.view.cell_at(index)) {
-      if map.view.has(cell) { has_room[map.view.index_of(cell)] = false }
+    take_up_room(edit room, map.view, map.view.cell_at(index))
+  }
+
+  FloorPlan { map: proof_only(map), view: map.view, room }
+}
+
+fn take_up_room(edit room: [Bool], view: View, obstacle: Cell) {
+  require room.size == view.side * view.side
+  claim every center: Cell {
+    if view.has(center) {
+      room[view.index_of(center)]
+        == ((old room)[view.index_of(center)] and not covers(center, obstacle))
     }
   }
 
-  FloorPlan { view: map.view, has_room }
+  nearby = footprint(obstacle)
+  for at, cell in nearby {
+    invariant every center: Cell {
+      if view.has(center) {
+        room[view.index_of(center)]
+          == ((old room)[view.index_of(center)] and not nearby[..at].has(center))
+      }
+    }
+
+    if view.has(cell) { room[view.index_of(cell)] = false }
+  }
 }
 
 // The cells that the robot covers when it's centered on this one.
 pub fn footprint(center: Cell) -> List<Cell> {
+  claim every cell: Cell { result.has(cell) == covers(center, cell) }
+
   List.filled_by(9, at => Cell { x: center.x + at % 3 - 1, y: center.y + at / 3 - 1 })
 }
 
 pub fn FloorPlan.fits(self, center: Cell) -> Bool {
-  @view.has(center) and @has_room[@view.index_of(center)]
+  claim result == has_room(@map, center)
+
+  @view.has(center) and @room[@view.index_of(center)]
 }
 
 // The length of the shortest route, or none if there isn't one. It searches from both ends, so that
