@@ -1,9 +1,9 @@
 // Where a map has room for the robot, and the routes between those cells. The robot covers 3 by 3
 // cells, and a step takes it one cell up, down, left or right.
 import ./evidence { is_obstacle }
-import ./flood { Flood }
+import ./flood { Flood, has_a_route, meets_if_either_is_spent, misses_no_route }
 import ./geometry { Cell, View }
-import ./routes { covers, has_room }
+import ./routes { Route, covers, has_room, is_route, is_shortest }
 import ./snapshot { Snapshot }
 
 pub type FloorPlan { pub readonly map: ProofOnly<Snapshot>, view: View, room: List<Bool> }
@@ -74,11 +74,33 @@ pub fn FloorPlan.fits(self, center: Cell) -> Bool {
 // The length of the shortest route, or none if there isn't one. It searches from both ends, so that
 // it needn't fill a large map to learn that one end is walled in.
 pub fn FloorPlan.steps_between(self, start: Cell, end: Cell) -> Int? {
+  require @fits(start) and @fits(end)
+  claim is_shortest(result, @map, start, end)
+
   var forward = Flood.new(start), backward = Flood.new(end)
   while not forward.steps_to.has(end) {
-    if forward.is_spent() or backward.is_spent() { return none }
+    invariant forward.start == start and forward.keeps_to(cell => has_room(@map, cell))
+    invariant backward.start == end and backward.keeps_to(cell => has_room(@map, cell))
+    invariant backward.steps == forward.steps
+    invariant (forward.steps_to.get(end) else forward.steps) == forward.steps
+
+    if forward.is_spent() or backward.is_spent() {
+      prove every route: Route { not is_route(route.cells, @map, start, end) } by {
+        meets_if_either_is_spent(forward, backward, route.cells, cell => has_room(@map, cell))
+      }
+
+      return none
+    }
+
     forward.spread(cell => @fits(cell))
     backward.spread(cell => @fits(cell))
+  }
+
+  proof has_a_route(forward, end, cell => has_room(@map, cell))
+  prove every route: Route {
+    if is_route(route.cells, @map, start, end) { forward.steps < route.cells.size }
+  } by {
+    misses_no_route(forward, route.cells, end, cell => has_room(@map, cell))
   }
 
   forward.steps

@@ -14,3 +14,72 @@ pub spec fn has_room(map: Snapshot, center: Cell) -> Bool {
     if covers(center, cell) { (map.at(cell) else 0) <= 0 }
   }
 }
+
+// A step goes one cell up, down, left or right.
+pub spec fn is_step(from: Cell, to: Cell) -> Bool {
+  (from.x - to.x).abs() + (from.y - to.y).abs() == 1
+}
+
+// A list of cells of any length, for claims about every route that there could be.
+pub spec data Route { cells: List<Cell> }
+
+// The cells lead step by step from start to end, and each can be entered.
+pub spec fn leads(cells: [Cell], start: Cell, end: Cell, can_enter: fn(Cell) -> Bool) -> Bool {
+  cells.size > 0
+    and cells[0] == start
+    and cells[cells.size - 1] == end
+    and (every cell in cells { can_enter(cell) })
+    and (every at in 1..cells.size { is_step(cells[at - 1], cells[at]) })
+}
+
+pub spec fn has_route_of(steps: Int, start: Cell, end: Cell, can_enter: fn(Cell) -> Bool) -> Bool {
+  any route: Route {
+    leads(route.cells, start, end, can_enter) and route.cells.size == steps + 1
+  }
+}
+
+// The robot can drive along these cells on this map.
+pub spec fn is_route(cells: [Cell], map: Snapshot, start: Cell, end: Cell) -> Bool {
+  leads(cells, start, end, cell => has_room(map, cell))
+}
+
+// The shortest route has this many steps, or if that's none, there's no route.
+pub spec fn is_shortest(steps: Int?, map: Snapshot, start: Cell, end: Cell) -> Bool {
+  (if steps is some(count) { has_route_of(count, start, end, cell => has_room(map, cell)) })
+    and every route: Route {
+      if is_route(route.cells, map, start, end) {
+        steps is some(fewest) and fewest < route.cells.size
+      }
+    }
+}
+
+pub proof fn leads_back(cells: [Cell], start: Cell, end: Cell, can_enter: fn(Cell) -> Bool) {
+  require leads(cells, start, end, can_enter)
+  claim leads(cells.reversed(), end, start, can_enter)
+}
+
+pub proof fn is_a_route(cells: [Cell], start: Cell, end: Cell, can_enter: fn(Cell) -> Bool) {
+  require leads(cells, start, end, can_enter)
+  claim has_route_of(cells.size - 1, start, end, can_enter)
+
+  prove leads(Route { cells }.cells, start, end, can_enter)
+}
+
+pub proof fn one_step_further(
+  steps: Int,
+  start: Cell,
+  from: Cell,
+  to: Cell,
+  can_enter: fn(Cell) -> Bool,
+) {
+  require has_route_of(steps, start, from, can_enter) and is_step(from, to) and can_enter(to)
+  claim has_route_of(steps + 1, start, to, can_enter)
+
+  prove every route: Route {
+    if leads(route.cells, start, from, can_enter) and route.cells.size == steps + 1 {
+      has_route_of(steps + 1, start, to, can_enter)
+    }
+  } by {
+    is_a_route(route.cells + [to], start, to, can_enter)
+  }
+}
