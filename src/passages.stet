@@ -4,9 +4,14 @@
 // mouths are the cells beside it where the robot fits on both. The gap is a passage if it joins two
 // mouths between which the other map has no route, or only a much longer one.
 import ./floor_plan { FloorPlan, footprint }
+import ./flood { Flood, has_a_route, misses_no_route, neighbors }
 import ./geometry { Cell }
 import ./maps { Maps, Version }
-import ./flood { Flood, neighbors }
+import ./routes {
+  Route, blocks, blocks_both_ways, can_drive_within, has_room, is_blocked, is_blocked_crossing,
+  is_route, is_shortest, is_step, leads, leads_back,
+}
+import ./snapshot { Snapshot }
 
 // Stepping round a person or a post takes up to this many extra steps, and blocks nothing.
 const max_sidestep = 12
@@ -18,13 +23,61 @@ pub data Passage {
   way_round: Int?,    // The steps between the route's ends on the other map, if it has any route.
 }
 
+// The robot can drive its route on the open map. The closed map has room at both ends, but no way
+// round or one that's over 12 steps longer, and `way_round` is exactly the shortest.
+pub spec fn Passage.is_real(self, open: Snapshot, closed: Snapshot) -> Bool {
+  is_blocked(@route, open, closed)
+    and is_shortest(@way_round, closed, @route[0], @route[@route.size - 1])
+}
+
+// Each blocked crossing is in the gap of a passage, whose route is no longer than it.
+spec fn miss_no_crossing(
+  passages: [Passage],
+  open_on: Version,
+  open: Snapshot,
+  closed: Snapshot,
+) -> Bool {
+  every crossing: Route {
+    if is_blocked_crossing(crossing.cells, open, closed) { flag(passages, open_on, crossing.cells) }
+  }
+}
+
+spec fn flag(passages: [Passage], open_on: Version, crossing: [Cell]) -> Bool {
+  any passage in passages {
+    passage.open_on == open_on
+      and crossing.get(1) is some(entry)
+      and passage.gap.has(entry)
+      and passage.route.size <= crossing.size
+  }
+}
+
 pub fn find(maps: Maps) -> List<Passage> {
-  // The robot's room can only differ next to a cell that does.
-  suspects = maps.differences().flat_map(cell => footprint(cell))
+  // Every passage that's flagged is real.
+  claim every passage in result {
+    match passage.open_on {
+      :old_map => passage.is_real(maps.old_map, maps.new_map)
+      :new_map => passage.is_real(maps.new_map, maps.old_map)
+    }
+  }
+
+  // Every gap that has a blocked crossing is flagged, on whichever map leaves it open.
+  claim miss_no_crossing(result, :old_map, maps.old_map, maps.new_map)
+  claim miss_no_crossing(result, :new_map, maps.new_map, maps.old_map)
+
+  suspects = suspects_on(maps)
   old_plan = FloorPlan.new(maps.old_map)
   new_plan = FloorPlan.new(maps.new_map)
   open_only_on(:old_map, old_plan, new_plan, suspects)
     + open_only_on(:new_map, new_plan, old_plan, suspects)
+}
+
+// The robot's room can only differ next to a cell that does.
+fn suspects_on(maps: Maps) -> List<Cell> {
+  claim every cell: Cell {
+    if has_room(maps.old_map, cell) != has_room(maps.new_map, cell) { result.has(cell) }
+  }
+
+  maps.differences().flat_map(cell => footprint(cell))
 }
 
 fn open_only_on(
@@ -33,8 +86,32 @@ fn open_only_on(
   closed: FloorPlan,
   suspects: [Cell],
 ) -> List<Passage> {
+  proved require every cell: Cell {
+    if is_in_gap(cell, open, closed) { suspects.has(cell) }
+  }
+
+  claim every passage in result {
+    passage.open_on == open_on and passage.is_real(open.map, closed.map)
+  }
+
+  claim miss_no_crossing(result, open_on, open.map, closed.map)
+
   var passages = List<Passage>(), seen = Set<Cell>()
-  for suspect in suspects {
+  for done, suspect in suspects {
+    invariant every passage in passages {
+      passage.open_on == open_on and passage.is_real(open.map, closed.map)
+    }
+
+    invariant every cell in suspects[..done] {
+      if is_in_gap(cell, open, closed) { seen.has(cell) }
+    }
+
+    invariant every crossing: Route {
+      if is_blocked_crossing(crossing.cells, open.map, closed.map) and seen.has(crossing.cells[1]) {
+        flag(passages, open_on, crossing.cells)
+      }
+    }
+
     if seen.has(suspect) or not is_in_gap(suspect, open, closed) { continue }
     gap = Flood.fill(suspect, cell => is_in_gap(cell, open, closed)).steps_to.keys()
     seen.extend(gap)
@@ -50,32 +127,184 @@ fn is_in_gap(cell: Cell, open: FloorPlan, closed: FloorPlan) -> Bool {
   open.fits(cell) and not closed.fits(cell)
 }
 
+// These cells are all in a gap, and none of that gap is left out.
+spec fn is_whole_gap(gap: [Cell], open: FloorPlan, closed: FloorPlan) -> Bool {
+  every cell in gap {
+    is_in_gap(cell, open, closed) and every next: Cell {
+      if is_step(cell, next) and is_in_gap(next, open, closed) { gap.has(next) }
+    }
+  }
+}
+
 fn shortest_blocked_crossing(gap: [Cell], open: FloorPlan, closed: FloorPlan) -> List<Cell>? {
-  var region = Set.of(gap), mouths = List<Cell>()
-  for cell in gap {
-    for next in neighbors(cell) {
-      if open.fits(next) and not region.has(next) {
-        region.add(next)
-        mouths.push(next)
-      }
+  proved require is_whole_gap(gap, open, closed)
+  claim if result is some(route) { is_blocked(route, open.map, closed.map) }
+  claim every crossing: Route {
+    if is_blocked_crossing(crossing.cells, open.map, closed.map) and gap.has(crossing.cells[1]) {
+      result is some(route) and route.size <= crossing.cells.size
+    }
+  }
+
+  mouths = mouths_of(gap, open)
+  crossings = blocked_crossings(mouths, Set.of(gap + mouths), closed)
+  prove every crossing: Route {
+    if is_blocked_crossing(crossing.cells, open.map, closed.map) and gap.has(crossing.cells[1]) {
+      any route in crossings { route.size <= crossing.cells.size }
+    }
+  } by {
+    cells = crossing.cells
+    prove every at in 1..cells.size - 1 { gap.has(cells[at]) }
+    prove mouths.has(cells[0]) and mouths.has(cells[cells.size - 1])
+  }
+
+  crossings.min_by(route => route.size)
+}
+
+fn mouths_of(gap: [Cell], open: FloorPlan) -> List<Cell> {
+  claim every cell: Cell { result.has(cell) == (open.fits(cell) and borders(cell, gap)) }
+
+  var beside = Set<Cell>()
+  for done, cell in gap {
+    invariant every next: Cell {
+      beside.has(next) == any from in gap[..done] { is_step(from, next) }
+    }
+
+    beside.extend(neighbors(cell))
+  }
+
+  beside.difference(Set.of(gap)).keys().filter(cell => open.fits(cell))
+}
+
+spec fn borders(cell: Cell, gap: [Cell]) -> Bool {
+  not gap.has(cell) and any from in gap { is_step(from, cell) }
+}
+
+// The cells stay in the region, from this start to one of these ends, and the closed map blocks
+// them.
+spec fn is_blocked_in(
+  region: Set<Cell>,
+  cells: [Cell],
+  starts: [Cell],
+  ends: [Cell],
+  closed: FloorPlan,
+) -> Bool {
+  blocks(closed.map, cells)
+    and starts.has(cells[0])
+    and ends.has(cells[cells.size - 1])
+    and leads(cells, cells[0], cells[cells.size - 1], cell => region.has(cell))
+}
+
+// For each two mouths, the shortest crossing of the region, if that's blocked.
+fn blocked_crossings(mouths: [Cell], region: Set<Cell>, closed: FloorPlan) -> List<List<Cell>> {
+  proved require every mouth in mouths { region.has(mouth) and closed.fits(mouth) }
+  claim every route in result { is_blocked_in(region, route, mouths, mouths, closed) }
+  claim every crossing: Route {
+    if is_blocked_in(region, crossing.cells, mouths, mouths, closed) {
+      any route in result { route.size <= crossing.cells.size }
     }
   }
 
   var crossings = List<List<Cell>>()
   for index, start in mouths {
-    through = Flood.fill(start, cell => region.has(cell))
-    var around = Flood.new(start)
-    for end in mouths[index + 1..] {
-      allowed = through.steps_to[end] + max_sidestep
-      while around.steps < allowed and not around.steps_to.has(end) {
-        around.spread(cell => closed.fits(cell))
+    invariant every route in crossings { is_blocked_in(region, route, mouths, mouths, closed) }
+    invariant every crossing: Route {
+      if is_blocked_in(region, crossing.cells, mouths[..index], mouths, closed)
+          or is_blocked_in(region, crossing.cells, mouths, mouths[..index], closed) {
+        any route in crossings { route.size <= crossing.cells.size }
       }
+    }
 
-      if not (around.steps_to.get(end) is some(steps) and steps <= allowed) {
-        crossings.push(through.route_to(end))
+    found = blocked_crossings_from(start, mouths[index + 1..], region, closed)
+    prove every crossing: Route {
+      if is_blocked_in(region, crossing.cells, mouths[index + 1..], [start], closed) {
+        any route in found { route.size <= crossing.cells.size }
       }
+    } by {
+      blocks_both_ways(closed.map, crossing.cells)
+      leads_back(crossing.cells, crossing.cells[0], start, cell => region.has(cell))
+      prove is_blocked_in(
+        region,
+        Route { cells: crossing.cells.reversed() }.cells,
+        [start],
+        mouths[index + 1..],
+        closed,
+      )
+    }
+
+    prove every crossing: Route {
+      not is_blocked_in(region, crossing.cells, [start], [start], closed)
+    } by {
+      routes.is_a_route([start], start, start, cell => has_room(closed.map, cell))
+    }
+
+    crossings.append(found)
+  }
+
+  crossings
+}
+
+fn blocked_crossings_from(
+  start: Cell,
+  ends: [Cell],
+  region: Set<Cell>,
+  closed: FloorPlan,
+) -> List<List<Cell>> {
+  proved require region.has(start) and closed.fits(start) and every end in ends { closed.fits(end) }
+  claim every route in result { is_blocked_in(region, route, [start], ends, closed) }
+  claim every crossing: Route {
+    if is_blocked_in(region, crossing.cells, [start], ends, closed) {
+      any route in result { route.size <= crossing.cells.size }
     }
   }
 
-  crossings.min_by(route => route.size)
+  through = Flood.fill(start, cell => region.has(cell))
+  var around = Flood.new(start), crossings = List<List<Cell>>()
+  for done, end in ends {
+    invariant around.start == start and around.keeps_to(cell => has_room(closed.map, cell))
+    invariant every route in crossings { is_blocked_in(region, route, [start], ends, closed) }
+    invariant every crossing: Route {
+      if is_blocked_in(region, crossing.cells, [start], ends[..done], closed) {
+        any route in crossings { route.size <= crossing.cells.size }
+      }
+    }
+
+    prove every crossing: Route {
+      if leads(crossing.cells, start, end, cell => region.has(cell)) {
+        through.steps_to.get(end) is some(steps) and steps < crossing.cells.size
+      }
+    } by {
+      misses_no_route(through, crossing.cells, end, cell => region.has(cell))
+    }
+
+    if not gets_round(edit around, end, through.steps_to[end] + max_sidestep, closed) {
+      crossings.push(through.route_to(end))
+    }
+  }
+
+  crossings
+}
+
+// Spreads only as far as it takes to tell whether the end is within this many steps.
+fn gets_round(edit around: Flood, end: Cell, allowed: Int, closed: FloorPlan) -> Bool {
+  proved require around.keeps_to(cell => has_room(closed.map, cell))
+  claim around.start == old around.start and around.keeps_to(cell => has_room(closed.map, cell))
+  claim result == can_drive_within(allowed, closed.map, around.start, end)
+
+  while around.steps < allowed and not around.steps_to.has(end) {
+    invariant around.start == old around.start
+      and around.keeps_to(cell => has_room(closed.map, cell))
+
+    around.spread(cell => closed.fits(cell))
+  }
+
+  proof if around.steps_to.has(end) { has_a_route(around, end, cell => has_room(closed.map, cell)) }
+  prove every route: Route {
+    if is_route(route.cells, closed.map, around.start, end) and route.cells.size - 1 <= allowed {
+      around.steps_to.get(end) is some(steps) and steps <= allowed
+    }
+  } by {
+    misses_no_route(around, route.cells, end, cell => has_room(closed.map, cell))
+  }
+
+  around.steps_to.get(end) is some(steps) and steps <= allowed
 }

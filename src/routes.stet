@@ -53,6 +53,47 @@ pub spec fn is_shortest(steps: Int?, map: Snapshot, start: Cell, end: Cell) -> B
     }
 }
 
+pub spec fn can_drive_within(steps: Int, map: Snapshot, start: Cell, end: Cell) -> Bool {
+  any route: Route {
+    is_route(route.cells, map, start, end) and route.cells.size - 1 <= steps
+  }
+}
+
+// The map has room at both ends of these cells, but any route between them is over 12 steps longer.
+// This spells out the limit instead of sharing passages.stet's, so that a slip there is caught.
+pub spec fn blocks(map: Snapshot, cells: [Cell]) -> Bool {
+  cells.first() is some(start)
+    and cells.last() is some(end)
+    and has_room(map, start)
+    and has_room(map, end)
+    and not can_drive_within(cells.size - 1 + 12, map, start, end)
+}
+
+// The robot can drive along these cells on the open map, and the closed one blocks that.
+pub spec fn is_blocked(cells: [Cell], open: Snapshot, closed: Snapshot) -> Bool {
+  blocks(closed, cells) and is_route(cells, open, cells[0], cells[cells.size - 1])
+}
+
+// A blocked route that crosses a single gap: the closed map has no room between its ends.
+pub spec fn is_blocked_crossing(cells: [Cell], open: Snapshot, closed: Snapshot) -> Bool {
+  cells.size > 2
+    and is_blocked(cells, open, closed)
+    and every at in 1..cells.size - 1 { not has_room(closed, cells[at]) }
+}
+
+pub proof fn blocks_both_ways(map: Snapshot, cells: [Cell]) {
+  require blocks(map, cells)
+  claim blocks(map, cells.reversed())
+
+  (start, end) = (cells[0], cells[cells.size - 1])
+  prove every route: Route {
+    if is_route(route.cells, map, end, start) { route.cells.size > cells.size + 12 }
+  } by {
+    leads_back(route.cells, end, start, cell => has_room(map, cell))
+    is_a_route(route.cells.reversed(), start, end, cell => has_room(map, cell))
+  }
+}
+
 pub proof fn leads_back(cells: [Cell], start: Cell, end: Cell, can_enter: fn(Cell) -> Bool) {
   require leads(cells, start, end, can_enter)
   claim leads(cells.reversed(), end, start, can_enter)
