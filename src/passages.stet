@@ -9,7 +9,7 @@ import ./geometry { Cell }
 import ./maps { Maps, Version }
 import ./routes {
   Route, blocks, blocks_both_ways, can_drive_within, has_room, is_blocked, is_blocked_crossing,
-  is_route, is_shortest, is_step, leads, leads_back,
+  is_cut_off, is_cut_off_at_a_crossing, is_route, is_shortest, is_step, leads, leads_back,
 }
 import ./snapshot { Snapshot }
 
@@ -64,6 +64,17 @@ pub fn find(maps: Maps) -> List<Passage> {
   claim miss_no_crossing(result, :old_map, maps.old_map, maps.new_map)
   claim miss_no_crossing(result, :new_map, maps.new_map, maps.old_map)
 
+  // If the robot could drive between two places on only one map, that map has a passage.
+  claim if is_cut_off(maps.old_map, maps.new_map) {
+    result.any(passage => passage.open_on == :old_map)
+  }
+
+  claim if is_cut_off(maps.new_map, maps.old_map) {
+    result.any(passage => passage.open_on == :new_map)
+  }
+
+  proof is_cut_off_at_a_crossing(maps.old_map, maps.new_map)
+  proof is_cut_off_at_a_crossing(maps.new_map, maps.old_map)
   suspects = suspects_on(maps)
   old_plan = FloorPlan.new(maps.old_map)
   new_plan = FloorPlan.new(maps.new_map)

@@ -81,6 +81,107 @@ pub spec fn is_blocked_crossing(cells: [Cell], open: Snapshot, closed: Snapshot)
     and every at in 1..cells.size - 1 { not has_room(closed, cells[at]) }
 }
 
+pub spec fn can_drive(map: Snapshot, start: Cell, end: Cell) -> Bool {
+  any route: Route { is_route(route.cells, map, start, end) }
+}
+
+// The robot could drive between two places on the open map but not on the closed one, though that
+// has room for it at both.
+pub spec fn is_cut_off(open: Snapshot, closed: Snapshot) -> Bool {
+  any start: Cell {
+    any end: Cell {
+      can_drive(open, start, end)
+        and has_room(closed, start)
+        and has_room(closed, end)
+        and not can_drive(closed, start, end)
+    }
+  }
+}
+
+pub spec fn has_blocked_crossing(open: Snapshot, closed: Snapshot) -> Bool {
+  any crossing: Route { is_blocked_crossing(crossing.cells, open, closed) }
+}
+
+// However many gaps a route crosses, it's only cut off if one of those crossings is blocked.
+pub proof fn is_cut_off_at_a_crossing(open: Snapshot, closed: Snapshot) {
+  claim if is_cut_off(open, closed) { has_blocked_crossing(open, closed) }
+
+  if not has_blocked_crossing(open, closed) {
+    prove every route: Route {
+      if route.cells.first() is some(start)
+          and route.cells.last() is some(end)
+          and is_route(route.cells, open, start, end)
+          and has_room(closed, start)
+          and has_room(closed, end) {
+        can_drive(closed, start, end)
+      }
+    } by {
+      goes_round_each_gap(
+        route.cells,
+        open,
+        closed,
+        route.cells[0],
+        route.cells[route.cells.size - 1],
+      )
+    }
+  }
+}
+
+proof fn goes_round_each_gap(
+  cells: [Cell],
+  open: Snapshot,
+  closed: Snapshot,
+  start: Cell,
+  end: Cell,
+) {
+  require not has_blocked_crossing(open, closed)
+  require is_route(cells, open, start, end) and has_room(closed, start) and has_room(closed, end)
+  decreases cells.size
+  claim can_drive(closed, start, end)
+
+  if cells.size == 1 {
+    is_a_route(cells, start, end, cell => has_room(closed, cell))
+  } else if cells[..cells.size - 1].find_last_where(cell => has_room(closed, cell)) is some(at) {
+    goes_round_each_gap(cells[..at + 1], open, closed, start, cells[at])
+    goes_round_one_gap(cells[at..], open, closed, cells[at], end)
+    drives_on(closed, start, cells[at], end)
+  }
+}
+
+proof fn goes_round_one_gap(
+  cells: [Cell],
+  open: Snapshot,
+  closed: Snapshot,
+  start: Cell,
+  end: Cell,
+) {
+  require not has_blocked_crossing(open, closed)
+  require is_route(cells, open, start, end) and has_room(closed, start) and has_room(closed, end)
+  require every at in 1..cells.size - 1 { not has_room(closed, cells[at]) }
+  claim can_drive(closed, start, end)
+
+  prove not is_blocked_crossing(Route { cells }.cells, open, closed)
+
+  if cells.size <= 2 {
+    is_a_route(cells, start, end, cell => has_room(closed, cell))
+  }
+}
+
+proof fn drives_on(map: Snapshot, start: Cell, middle: Cell, end: Cell) {
+  require can_drive(map, start, middle) and can_drive(map, middle, end)
+  claim can_drive(map, start, end)
+
+  prove every first: Route {
+    if is_route(first.cells, map, start, middle) { can_drive(map, start, end) }
+  } by {
+    prove every second: Route {
+      if is_route(second.cells, map, middle, end) { can_drive(map, start, end) }
+    } by {
+      is_a_route(first.cells + second.cells[1..], start, end, cell => has_room(map, cell))
+    }
+  }
+}
+
 pub proof fn blocks_both_ways(map: Snapshot, cells: [Cell]) {
   require blocks(map, cells)
   claim blocks(map, cells.reversed())
