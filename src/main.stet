@@ -2,6 +2,7 @@
 import cli
 import ./drive { Drive }
 import ./geometry { Cell, Side, View }
+import ./passages { may_be_flagged, must_be_flagged }
 import ./report { Report }
 import ./trial { Trial }
 
@@ -20,11 +21,54 @@ Options is cli.Cli {
 
 type ScanCount = Int where it >= 1
 
+spec fn were_always_the_same() -> Bool {
+  every Trial.feed(_, _) returned maps { maps.old_map == maps.new_map }
+}
+
+spec fn one_must_be_flagged() -> Bool {
+  any Trial.feed(_, _) returned maps { must_be_flagged(maps) }
+}
+
+spec fn one_may_be_flagged() -> Bool {
+  any Trial.feed(_, _) returned maps { may_be_flagged(maps) }
+}
+
 fn main() -> u8 {
+  // The exit code tells the truth about the maps after every scan.
+  claim if Trial.feed called {
+    (result == 0 or result == 1 or result == 3)
+      and (result == 0) == were_always_the_same()
+      and (not one_must_be_flagged() or result == 3)
+      and (result != 3 or one_may_be_flagged())
+  }
+
+  // The drive is the one that was asked for.
+  claim every cli.read<Options>(_, _, _, _, _) returned options {
+    Trial.feed.calls.size == options.scans
+  }
+
+  claim before Drive.new(seed) {
+    any cli.read<Options>(_, _, _, _, _) returned options { seed == options.seed }
+  }
+
+  claim before Trial.new(view, is_patched) {
+    any cli.read<Options>(_, _, _, _, _) returned options {
+      view.side == options.size and is_patched == options.patched
+    }
+  }
+
+  claim Drive.new.calls.size <= 1 and Trial.new.calls.size <= 1
+  claim before Trial.feed(_, scan) { last Drive.next_scan returned latest and latest == scan }
+
   options = cli.read<Options>("rolling-map") catch e { return cli.report(e) }
   var drive = Drive.new(options.seed), report = Report.new()
   var trial = Trial.new(View { center: Cell { x: 0, y: 0 }, side: options.size }, options.patched)
-  for _ in 0..options.scans {
+  for done in 0..options.scans {
+    invariant Trial.feed.calls.size == done
+    invariant (report.verdict() == :agree) == were_always_the_same()
+    invariant not one_must_be_flagged() or report.verdict() == :block_a_route
+    invariant report.verdict() != :block_a_route or one_may_be_flagged()
+
     maps = trial.feed(drive.next_scan())
     for paragraph in report.add(maps) { Console.print("{paragraph}\n") }
   }

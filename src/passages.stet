@@ -51,6 +51,22 @@ spec fn flag(passages: [Passage], open_on: Version, crossing: [Cell]) -> Bool {
   }
 }
 
+// One map cuts off a route that the other has, or blocks the crossing of a gap.
+pub spec fn must_be_flagged(maps: Maps) -> Bool {
+  is_cut_off(maps.old_map, maps.new_map)
+    or is_cut_off(maps.new_map, maps.old_map)
+    or routes.has_blocked_crossing(maps.old_map, maps.new_map)
+    or routes.has_blocked_crossing(maps.new_map, maps.old_map)
+}
+
+// One map has a route that the other blocks. That route may cross several gaps.
+pub spec fn may_be_flagged(maps: Maps) -> Bool {
+  any route: Route {
+    is_blocked(route.cells, maps.old_map, maps.new_map)
+      or is_blocked(route.cells, maps.new_map, maps.old_map)
+  }
+}
+
 pub fn find(maps: Maps) -> List<Passage> {
   // Every passage that's flagged is real.
   claim every passage in result {

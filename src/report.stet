@@ -2,7 +2,7 @@
 import ./drawing
 import ./geometry { Cell }
 import ./maps { Maps, Version }
-import ./passages { Passage }
+import ./passages { Passage, may_be_flagged, must_be_flagged }
 
 // 2 is for a mistake in the command line.
 pub table Verdict | exit_code: u8 {
@@ -22,11 +22,25 @@ pub type Report {
   // the gap of one that was drawn, and that hasn't scrolled out of view.
   drawn_gaps: Set<(Version, Cell)> = Set(),
 }
+  claim 0 <= @scans_with_passage <= @differing_scans <= @scans
 
-pub fn Report.new() -> Report { Report {} }
+pub fn Report.new() -> Report {
+  claim result.verdict() == :agree
+
+  Report {}
+}
 
 // Takes the maps after the next scan, and returns the paragraphs to print about them.
 pub fn Report.add(edit self, maps: Maps) -> List<Text> {
+  spec before = (old self).verdict()
+
+  // The verdict is that the maps agree for just as long as they've always been the same.
+  claim (@verdict() == :agree) == (before == :agree and maps.old_map == maps.new_map)
+
+  // A blocked route always sets the verdict, for good, and nothing else does.
+  claim if before == :block_a_route or must_be_flagged(maps) { @verdict() == :block_a_route }
+  claim if @verdict() == :block_a_route { before == :block_a_route or may_be_flagged(maps) }
+
   @scans += 1
   @drawn_gaps.retain(((_, cell)) => maps.view().has(cell))
   differences = maps.differences()
@@ -46,13 +60,13 @@ pub fn Report.add(edit self, maps: Maps) -> List<Text> {
 
   @differing_scans += 1
   @most_differences = max(@most_differences, differences.size)
-  paragraphs + @add_passages(maps)
-}
-
-fn Report.add_passages(edit self, maps: Maps) -> List<Text> {
   found = passages.find(maps)
   if not found.is_empty() { @scans_with_passage += 1 }
+  paragraphs + @add_passages(maps, found)
+}
 
+// Returns the paragraphs about those of the passages that haven't been drawn.
+fn Report.add_passages(edit self, maps: Maps, found: [Passage]) -> List<Text> {
   var paragraphs = List<Text>()
   for passage in found {
     if passage.gap.any(cell => @drawn_gaps.has((passage.open_on, cell))) { continue }
