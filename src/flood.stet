@@ -1,6 +1,7 @@
 // Searches outward from a cell, through whichever cells its caller lets it enter.
 import ./geometry { Cell }
-import ./routes { Route, has_route_of, is_a_route, is_step, leads, leads_back, one_step_further }
+import ./routes { Route, has_route_of, is_step, leads }
+import ./route_lemmas
 
 pub fn neighbors(cell: Cell) -> [Cell; 4] {
   claim every next: Cell { result.has(next) == is_step(cell, next) }
@@ -176,7 +177,7 @@ pub proof fn has_a_route(flood: Flood, end: Cell, can_enter: fn(Cell) -> Bool) {
 
   steps = flood.steps_to[end]
   if end == flood.start {
-    is_a_route([end], end, end, can_enter)
+    route_lemmas.is_a_route([end], end, end, can_enter)
   } else {
     prove every from: Cell {
       if is_step(from, end) and flood.steps_to.get(from) is some(before) and before == steps - 1 {
@@ -184,7 +185,7 @@ pub proof fn has_a_route(flood: Flood, end: Cell, can_enter: fn(Cell) -> Bool) {
       }
     } by {
       has_a_route(flood, from, can_enter)
-      one_step_further(steps - 1, flood.start, from, end, can_enter)
+      route_lemmas.one_step_further(steps - 1, flood.start, from, end, can_enter)
     }
   }
 }
@@ -204,7 +205,7 @@ pub proof fn meets_if_either_is_spent(
 
   misses_no_route(forward, cells, backward.start, can_enter)
   if backward.is_spent() {
-    leads_back(cells, forward.start, backward.start, can_enter)
+    route_lemmas.leads_back(cells, forward.start, backward.start, can_enter)
     misses_no_route(backward, cells.reversed(), forward.start, can_enter)
     has_a_route(backward, forward.start, can_enter)
     prove every route: Route {
@@ -213,7 +214,7 @@ pub proof fn meets_if_either_is_spent(
         forward.steps_to.has(backward.start)
       }
     } by {
-      leads_back(route.cells, backward.start, forward.start, can_enter)
+      route_lemmas.leads_back(route.cells, backward.start, forward.start, can_enter)
       misses_no_route(forward, route.cells.reversed(), backward.start, can_enter)
     }
   }

@@ -8,10 +8,11 @@ import ./flood { Flood, has_a_route, misses_no_route, neighbors }
 import ./geometry { Cell }
 import ./maps { Maps, Version }
 import ./routes {
-  Route, blocks, blocks_both_ways, can_drive_within, has_room, is_blocked, is_blocked_crossing,
-  is_cut_off, is_cut_off_at_a_crossing, is_route, is_shortest, is_step, leads, leads_back,
+  Route, blocks, can_drive_within, has_room, is_blocked, is_blocked_crossing, is_cut_off, is_route,
+  is_shortest, is_step, leads,
 }
 import ./snapshot { Snapshot }
+import ./route_lemmas
 
 // Stepping round a person or a post takes up to this many extra steps, and blocks nothing.
 const max_sidestep = 12
@@ -89,8 +90,8 @@ pub fn find(maps: Maps) -> List<Passage> {
     result.any(passage => passage.open_on == :new_map)
   }
 
-  proof is_cut_off_at_a_crossing(maps.old_map, maps.new_map)
-  proof is_cut_off_at_a_crossing(maps.new_map, maps.old_map)
+  proof route_lemmas.is_cut_off_at_a_crossing(maps.old_map, maps.new_map)
+  proof route_lemmas.is_cut_off_at_a_crossing(maps.new_map, maps.old_map)
   suspects = suspects_on(maps)
   old_plan = FloorPlan.new(maps.old_map)
   new_plan = FloorPlan.new(maps.new_map)
@@ -247,8 +248,8 @@ fn blocked_crossings(mouths: [Cell], region: Set<Cell>, closed: FloorPlan) -> Li
         any route in found { route.size <= crossing.cells.size }
       }
     } by {
-      blocks_both_ways(closed.map, crossing.cells)
-      leads_back(crossing.cells, crossing.cells[0], start, cell => region.has(cell))
+      route_lemmas.blocks_both_ways(closed.map, crossing.cells)
+      route_lemmas.leads_back(crossing.cells, crossing.cells[0], start, cell => region.has(cell))
       prove is_blocked_in(
         region,
         Route { cells: crossing.cells.reversed() }.cells,
@@ -261,7 +262,7 @@ fn blocked_crossings(mouths: [Cell], region: Set<Cell>, closed: FloorPlan) -> Li
     prove every crossing: Route {
       not is_blocked_in(region, crossing.cells, [start], [start], closed)
     } by {
-      routes.is_a_route([start], start, start, cell => has_room(closed.map, cell))
+      route_lemmas.is_a_route([start], start, start, cell => has_room(closed.map, cell))
     }
 
     crossings.append(found)
