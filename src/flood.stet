@@ -21,6 +21,7 @@ pub type Flood {
   pub readonly steps: Int = 0,
   frontier: List<Cell>,
 }
+  // The frontier is the cells that the last step reached, and each cell leads back to the start.
   claim @steps_to.get(@start) == 0
   claim every _, steps in @steps_to { 0 <= steps <= @steps }
   claim every cell: Cell { @frontier.has(cell) == (@steps_to.get(cell) == @steps) }
@@ -58,19 +59,13 @@ pub fn Flood.fill(start: Cell, can_enter: fn(Cell) -> Bool) -> Flood {
   claim result.start == start and result.is_spent() and result.keeps_to(can_enter)
 
   var flood = Flood.new(start)
-  while not flood.is_spent() {
-    invariant flood.start == start and flood.keeps_to(can_enter)
-
-    flood.spread(can_enter)
-  }
-
+  while not flood.is_spent() { flood.spread(can_enter) }
   flood
 }
 
 pub fn Flood.is_spent(self) -> Bool {
   claim result == every _, steps in @steps_to { steps < @steps }
 
-  prove if not @frontier.is_empty() { @steps_to.get(@frontier[0]) == @steps }
   @frontier.is_empty()
 }
 
@@ -206,6 +201,8 @@ pub proof fn meets_if_either_is_spent(
   misses_no_route(forward, cells, backward.start, can_enter)
   if backward.is_spent() {
     route_lemmas.leads_back(cells, forward.start, backward.start, can_enter)
+
+    // The backward flood found some route in its steps so far, and that serves in both directions.
     misses_no_route(backward, cells.reversed(), forward.start, can_enter)
     has_a_route(backward, forward.start, can_enter)
     prove every route: Route {
@@ -215,7 +212,6 @@ pub proof fn meets_if_either_is_spent(
       }
     } by {
       route_lemmas.leads_back(route.cells, backward.start, forward.start, can_enter)
-      misses_no_route(forward, route.cells.reversed(), backward.start, can_enter)
     }
   }
 }

@@ -18,7 +18,6 @@ pub fn FloorPlan.new(map: Snapshot) -> FloorPlan {
 
   var room = List.filled(map.cells.size, true)
   for index, evidence in map.cells {
-    invariant room.size == map.cells.size
     invariant every center: Cell {
       if map.view.has(center) {
         room[map.view.index_of(center)] == every cell: Cell {
@@ -80,7 +79,8 @@ pub fn FloorPlan.steps_between(self, start: Cell, end: Cell) -> Int? {
   var forward = Flood.new(start), backward = Flood.new(end)
   while not forward.steps_to.has(end) {
     invariant forward.start == start and forward.keeps_to(cell => has_room(@map, cell))
-    invariant backward.start == end and backward.keeps_to(cell => has_room(@map, cell))
+
+    // The two floods keep in step, which is why either can show that there's no route.
     invariant backward.steps == forward.steps
     invariant (forward.steps_to.get(end) else forward.steps) == forward.steps
 

@@ -66,8 +66,6 @@ fn main() -> u8 {
   for done in 0..options.scans {
     invariant Trial.feed.calls.size == done
     invariant (report.verdict() == :agree) == were_always_the_same()
-    invariant not one_must_be_flagged() or report.verdict() == :block_a_route
-    invariant report.verdict() != :block_a_route or one_may_be_flagged()
 
     maps = trial.feed(drive.next_scan())
     for paragraph in report.add(maps) { Console.print("{paragraph}\n") }

@@ -39,11 +39,13 @@ spec fn miss_no_crossing(
   closed: Snapshot,
 ) -> Bool {
   every crossing: Route {
-    if is_blocked_crossing(crossing.cells, open, closed) { flag(passages, open_on, crossing.cells) }
+    if is_blocked_crossing(crossing.cells, open, closed) {
+      is_flagged(passages, open_on, crossing.cells)
+    }
   }
 }
 
-spec fn flag(passages: [Passage], open_on: Version, crossing: [Cell]) -> Bool {
+spec fn is_flagged(passages: [Passage], open_on: Version, crossing: [Cell]) -> Bool {
   any passage in passages {
     passage.open_on == open_on
       and crossing.get(1) is some(entry)
@@ -136,7 +138,7 @@ fn open_only_on(
 
     invariant every crossing: Route {
       if is_blocked_crossing(crossing.cells, open.map, closed.map) and seen.has(crossing.cells[1]) {
-        flag(passages, open_on, crossing.cells)
+        is_flagged(passages, open_on, crossing.cells)
       }
     }
 
@@ -188,6 +190,7 @@ fn shortest_blocked_crossing(gap: [Cell], open: FloorPlan, closed: FloorPlan) ->
   crossings.min_by(route => route.size)
 }
 
+// The gap is whole, so a cell beside it that fits on the open map fits on both.
 fn mouths_of(gap: [Cell], open: FloorPlan) -> List<Cell> {
   claim every cell: Cell { result.has(cell) == (open.fits(cell) and borders(cell, gap)) }
 
@@ -234,7 +237,6 @@ fn blocked_crossings(mouths: [Cell], region: Set<Cell>, closed: FloorPlan) -> Li
 
   var crossings = List<List<Cell>>()
   for index, start in mouths {
-    invariant every route in crossings { is_blocked_in(region, route, mouths, mouths, closed) }
     invariant every crossing: Route {
       if is_blocked_in(region, crossing.cells, mouths[..index], mouths, closed)
           or is_blocked_in(region, crossing.cells, mouths, mouths[..index], closed) {

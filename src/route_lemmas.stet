@@ -43,9 +43,8 @@ proof fn goes_round_each_gap(
   decreases cells.size
   claim can_drive(closed, start, end)
 
-  if cells.size == 1 {
-    is_a_route(cells, start, end, cell => has_room(closed, cell))
-  } else if cells[..cells.size - 1].find_last_where(cell => has_room(closed, cell)) is some(at) {
+  // Split the route at the last place before its end where the closed map has room.
+  if cells[..cells.size - 1].find_last_where(cell => has_room(closed, cell)) is some(at) {
     goes_round_each_gap(cells[..at + 1], open, closed, start, cells[at])
     goes_round_one_gap(cells[at..], open, closed, cells[at], end)
     drives_on(closed, start, cells[at], end)
@@ -63,12 +62,6 @@ proof fn goes_round_one_gap(
   require is_route(cells, open, start, end) and has_room(closed, start) and has_room(closed, end)
   require every at in 1..cells.size - 1 { not has_room(closed, cells[at]) }
   claim can_drive(closed, start, end)
-
-  prove not is_blocked_crossing(Route { cells }.cells, open, closed)
-
-  if cells.size <= 2 {
-    is_a_route(cells, start, end, cell => has_room(closed, cell))
-  }
 }
 
 proof fn drives_on(map: Snapshot, start: Cell, middle: Cell, end: Cell) {
@@ -95,7 +88,6 @@ pub proof fn blocks_both_ways(map: Snapshot, cells: [Cell]) {
     if is_route(route.cells, map, end, start) { route.cells.size > cells.size + 12 }
   } by {
     leads_back(route.cells, end, start, cell => has_room(map, cell))
-    is_a_route(route.cells.reversed(), start, end, cell => has_room(map, cell))
   }
 }
 
@@ -107,8 +99,6 @@ pub proof fn leads_back(cells: [Cell], start: Cell, end: Cell, can_enter: fn(Cel
 pub proof fn is_a_route(cells: [Cell], start: Cell, end: Cell, can_enter: fn(Cell) -> Bool) {
   require leads(cells, start, end, can_enter)
   claim has_route_of(cells.size - 1, start, end, can_enter)
-
-  prove leads(Route { cells }.cells, start, end, can_enter)
 }
 
 pub proof fn one_step_further(

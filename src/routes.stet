@@ -33,6 +33,7 @@ pub spec fn leads(cells: [Cell], start: Cell, end: Cell, can_enter: fn(Cell) -> 
     and (every at in 1..cells.size { is_step(cells[at - 1], cells[at]) })
 }
 
+// Some route has exactly this many steps.
 pub spec fn has_route_of(steps: Int, start: Cell, end: Cell, can_enter: fn(Cell) -> Bool) -> Bool {
   any route: Route {
     leads(route.cells, start, end, can_enter) and route.cells.size == steps + 1
@@ -54,6 +55,7 @@ pub spec fn is_shortest(steps: Int?, map: Snapshot, start: Cell, end: Cell) -> B
     }
 }
 
+// Some route has at most this many steps.
 pub spec fn can_drive_within(steps: Int, map: Snapshot, start: Cell, end: Cell) -> Bool {
   any route: Route {
     is_route(route.cells, map, start, end) and route.cells.size - 1 <= steps
