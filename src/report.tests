@@ -89,3 +89,29 @@ test "a passage with a way round says how long that is" {
   expect report.add(maps_with_long_wall("#.N.#####.."))
     .any(text => text.ends_with("It takes 4 steps. On the new map, the way round takes 20."))
 }
+
+test "the first difference is drawn whole, with a legend and every cell that differs" {
+  var report = Report.new()
+  expect report.add(maps_with_wall("+##O#")) == [
+    "Scan 1: the maps first differ, in 2 cells. The robot is at (2, 2).",
+    """
+      old      new
+      +-----+  +-----+
+      |.....|  |.....|
+      | ....|  | ....|
+      |X#@X#|  |X#@?#|
+      |.....|  |.....|
+      |.....|  |.....|
+      +-----+  +-----+
+      """,
+    drawing.legend,
+    "        cell   old   new\n      (0, 2)    12    20\n      (3, 2)    20     0",
+  ]
+}
+
+test "a passage that closes and opens again in view isn't drawn again" {
+  var report = Report.new()
+  expect headlines(report.add(maps_with_wall("#.N.#"))).size == 1
+  expect report.add(maps_with_wall(each("#####", "#+###"))).is_empty()
+  expect report.add(maps_with_wall("#.N.#")).is_empty()
+}

@@ -27,6 +27,10 @@ expect_text out 'Scan 1: the maps first differ'
 expect_text out 'only the old map leaves a passage open'
 if grep -q '.\{81\}' out; then echo "a line is wider than 80 columns"; exit 1; fi
 
+# Every passage that the summary counts is printed, even when one scan has several.
+expect_exit 3 --scans 2000
+expect_text out " $(grep -c 'leaves a passage open' out) passages are drawn above."
+
 # The largest map and the smallest.
 expect_exit 3 --size 4096 --scans 20
 border=$(sed -n 4p out)
