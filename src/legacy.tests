@@ -1,5 +1,6 @@
 // These tests call the real C code.
 
+import random
 import ./grid { Grid }
 import ./scan { Ray }
 
@@ -20,9 +21,10 @@ test "a scan with no rays touches nothing" {
 }
 
 test "a ray has no gaps, and stays within half a cell of the true line" {
-  robot = cell(-999_999_990, 999_999_990)
-  for dy in -10..=10 {
-    for dx in -10..=10 {
+  // This goes a little past the sensor's range.
+  robot = cell(-999_999_980, 999_999_980)
+  for dy in -20..=20 {
+    for dx in -20..=20 {
       end = miss(robot.x + dx, robot.y + dy)
       cells = Legacy.trace(Scan { robot, rays: [end] }).passes
       length = max(dx.abs(), dy.abs())
@@ -137,6 +139,35 @@ test "each module agrees with a plain map after every step" (side: SmallSide, st
 
     expect old_model.matches(old_grid.snapshot())
     expect model.matches(grid.snapshot())
+    expect patched.snapshot() == grid.snapshot()
+  }
+}
+
+// A cell within some distance of another, each way.
+fn cell_near(center: Cell, reach: Int, edit rng: random.Rng) -> Cell {
+  cell(center.x - reach + rng.below(2 * reach + 1), center.y - reach + rng.below(2 * reach + 1))
+}
+
+// The plain map is too slow at these sizes, so the proved grid stands in for it.
+test "the patched module agrees with the new grid on large maps, after long scrolls" (seed: Int) {
+  var rng = random.new(seed), robot = cell(0, 0)
+  view = View { center: robot, side: 9 + rng.below(120) }
+  var patched = OldGrid.new(view), grid = Grid.new(view)
+  for _ in 0..4 {
+    rays = List.filled_by(20, _ => Ray {
+      end: cell_near(robot, view.side, edit rng),
+      is_hit: rng.below(2) == 0,
+    })
+
+    patched.add_scan_patched(Scan { robot, rays })
+    grid.record(Legacy.trace(Scan { robot, rays }))
+    patched.fade()
+    grid.fade()
+    expect patched.snapshot() == grid.snapshot()
+
+    robot = cell_near(robot, view.side, edit rng)
+    patched.scroll_to(robot)
+    grid.scroll_to(robot)
     expect patched.snapshot() == grid.snapshot()
   }
 }

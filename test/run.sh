@@ -35,6 +35,7 @@ expect_text out " $(grep -c 'leaves a passage open' out) passages are drawn abov
 expect_exit 3 --size 4096 --scans 20
 border=$(sed -n 4p out)
 if [ "${#border}" != 8198 ]; then echo "the two maps aren't 4,096 cells wide"; exit 1; fi
+expect_exit 0 --size 4096 --scans 10 --patched
 expect_exit 0 --size 1
 
 expect_exit 2 --size 4097
