@@ -43,3 +43,7 @@ test "a close-up shows five cells on each side of the route, or up to the map's 
 }
 
 test "the faintest obstacle is drawn as one" { expect whole_maps(sketch("n")).contains("|?|  |X|") }
+
+test "the robot is drawn over any cell that the maps agree on" {
+  expect whole_maps(sketch(each(".", "?", "#"))).contains("|@|  |@|")
+}
