@@ -9,6 +9,9 @@
 - **What is a passage?** The spec doesn't say. Here it's a gap that the robot fits through on one
   map, where the other map has no way round, or one that's over 12 steps longer. I chose the 12 so
   that stepping round a person isn't flagged, and a 3 by 3 robot. Unknown cells don't block it.
+- **Should small detours add up?** Each gap is judged by itself. So a route past three people, each
+  of whom costs 6 steps on one map, isn't flagged, though it's 18 steps longer in all. A route that's
+  cut off is always flagged, however many gaps it crosses.
 
 ## Rules that must always hold
 1. Cells that scroll into view always start as unknown.

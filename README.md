@@ -56,28 +56,53 @@ round, or one that's over 12 steps longer.
 |-|-|
 | legacy/ | The lab's C module, which src/legacy.stet and src/legacy.c connect to |
 | src/grid.stet, evidence.stet | The new grid |
-| src/trial.stet, maps.stet, passages.stet, floor_plan.stet | Feeding both maps, and comparing them |
+| src/trial.stet, maps.stet | Feeding both maps, and comparing them |
+| src/passages.stet, floor_plan.stet, flood.stet | Finding passages |
+| src/routes.stet, route_lemmas.stet | What the claims mean by a route, and facts for their proofs |
 | src/report.stet, drawing.stet | What's printed |
 | src/drive.stet, building.stet, sensor.stet, shapes.stet | The simulation |
 
 ## What's proved
-Of the new grid, at every size and for a move of any length:
-- Cells that scroll into view start as unknown, and every retained cell keeps its evidence exactly.
-- A cell that the ray tracer reports as hit loses nothing to that scan's other rays. If it's in view,
-  it ends the scan as an obstacle.
-- Recording and fading change each cell by exactly the amounts above, and the copy of the grid that's
-  compared and drawn holds the same evidence in the same places.
+The proofs are about runs that finish. They don't rule out a panic, or a search that never ends.
 
-Of the comparison: given the two maps, it lists exactly the cells that differ.
+Of the new map, at every size, for a move of any length, and through each whole scan (`Trial.feed`):
+- Cells that scroll into view start as unknown, and scrolling keeps every retained cell's evidence
+  exactly. The scan then fades each cell once, and adds its rays, by exactly the amounts above.
+- A cell that the sensor hits loses nothing to that scan's other rays. If it's in view, it ends the
+  scan as an obstacle.
+- The copy of the grid that's compared and drawn holds the same evidence in the same places.
+- The old module is given the same scan, once, in the same order of scroll, fade and rays.
+
+Which cells a ray passes through is up to the C ray tracer, and that's only tested.
+
+Of the comparison, for any two maps (`Maps.differences` and `passages.find`):
+- It lists exactly the cells that differ.
+- If the robot could drive between two places on one map but not on the other, and both have room
+  for it at those places, a passage is flagged on the map that has the route.
+- A gap is flagged if the robot can cross it on one map, where the other has room at both ends but
+  no way round, or one that's over 12 steps longer. The route that's given is no longer than that
+  crossing.
+- Every passage is real. The robot can drive its route on the open map, and the other map has room
+  at both ends, but no way round or one that's over 12 steps longer. The length that's given for the
+  way round is exactly the shortest.
+
+Of the command, once it has read its options (`main`):
+- It simulates as many scans as were asked for, with that seed and size, and patched only if asked.
+- It exits with 0 exactly when the maps were the same after every scan, and otherwise with 1 or 3.
+- It exits with 3 if, after any scan, a route was cut off or a gap had to be flagged as above. It
+  only does so if one map really blocked a route of the other's.
 
 ## What's only tested, or checked as it runs
 - All of the C code, including ray tracing. Both modules are compared with a plain map on generated
-  scrolls, fades and scans, and the patched one with the new grid on whole drives.
-- That each scan reaches both maps, in the order of scroll, fade and record.
-- Finding passages. On random small maps, a slow model checks that each one is real, and that one is
-  flagged whenever a route is cut off.
-- The simulation, the drawings, the summary and the exit codes.
-- Each answer from C is checked on every call: its evidence is in range, and its map has the same
-  size and center as the new one. If not, the program stops.
+  scrolls, fades and scans, and the patched one with the new grid on large maps and whole drives.
+- That a gap is flagged just once, with exactly its cells, and with the shortest blocked route even
+  when that leaves the gap and comes back. A slow model checks those on random maps of up to 22 by
+  22 cells, anywhere in the world, and on three scans of a drive.
+- All that's printed: the drawings, the summary, the example above, and which passages are drawn or
+  left out as repeats.
+- The simulation, and reading the options, including the exit code for a wrong one.
+- Each answer from C is checked on every call: its evidence is in range, its map has the same size
+  and center as the new one, and the ray tracer's hits are exactly the ends of the rays that hit. If
+  not, the program stops.
 
 A scan takes about 0.3 ms at the default size, and about 0.1 s at the largest, 4,096 cells a side.
