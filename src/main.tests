@@ -34,6 +34,14 @@ test "a passage that only one map leaves open is drawn, and sets the exit code" 
   expect Stdout.out.contains("old: open") and Stdout.out.ends_with("1 passage is drawn above.\n")
 }
 
+test "a report that couldn't be written is an error, whatever the maps showed" {
+  // These would exit with 3, 1 and 0.
+  Env.arguments =
+    each("--scans=20", "--scans=3", "--scans=3 --patched").words().map(word => copy word)
+  Stdout.lost = true
+  expect main() == 101 and Log.lines.any(line => line.contains("output was lost"))
+}
+
 // Runs main, and returns what that run printed.
 fn output_of(arguments: List<Text>) -> Text {
   Env.arguments = arguments

@@ -38,6 +38,14 @@ if [ "${#border}" != 8198 ]; then echo "the two maps aren't 4,096 cells wide"; e
 expect_exit 0 --size 4096 --scans 10 --patched
 expect_exit 0 --size 1
 
+# On a full disk, the drawings are lost, and it has to say so.
+if [ -c /dev/full ]; then
+  code=0
+  "$PROGRAM" > /dev/full 2> err || code=$?
+  if [ "$code" != 101 ]; then echo "a full disk gave exit code $code"; exit 1; fi
+  expect_text err 'output was lost'
+fi
+
 expect_exit 2 --size 4097
 expect_text err '--size'
 
