@@ -21,6 +21,9 @@ Options is cli.Cli {
 
 type ScanCount = Int where it >= 1
 
+// This is the exit code that the runtime gives for lost output.
+const lost_output: u8 = 101
+
 spec fn were_always_the_same() -> Bool {
   every Trial.feed(_, _) returned maps { maps.old_map == maps.new_map }
 }
@@ -34,8 +37,12 @@ spec fn one_may_be_flagged() -> Bool {
 }
 
 fn main() -> u8 {
-  // The exit code tells the truth about the maps after every scan.
-  claim if Trial.feed called {
+  // It only gives a verdict once all that it printed has been written.
+  claim if Trial.feed called { (result != lost_output) == Stdout.flush returned :done }
+  claim before Console.print(_) { Stdout.flush never called }
+
+  // The verdict tells the truth about the maps after every scan.
+  claim if Trial.feed called and result != lost_output {
     (result == 0 or result == 1 or result == 3)
       and (result == 0) == were_always_the_same()
       and (not one_must_be_flagged() or result == 3)
