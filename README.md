@@ -14,7 +14,7 @@ You need a C compiler to build it. Keep the folder `rolling-map.foreign` beside 
     tmp/rolling-map --patched                        # with the old module's flaw mended
 
 It exits with 0 if the maps always agreed, 1 if they differed, 3 if a difference would block a
-route, and 2 for a wrong option.
+route, 2 for a wrong option, and 101 if its output couldn't be written, as on a full disk.
 
 The old module writes each ray as it traces it, so one ray can clear what another has just hit. Here,
 in the first example, that has worn away the end of a wall:
@@ -88,6 +88,7 @@ Of the comparison, for any two maps (`Maps.differences` and `passages.find`):
 
 Of the command, once it has read its options (`main`):
 - It simulates as many scans as were asked for, with that seed and size, and patched only if asked.
+- It exits with 101 if any of its output was lost. Otherwise the next two rules hold.
 - It exits with 0 exactly when the maps were the same after every scan, and otherwise with 1 or 3.
 - It exits with 3 if, after any scan, a route was cut off or a gap had to be flagged as above. It
   only does so if one map really blocked a route of the other's.

@@ -1,5 +1,6 @@
 // rolling-map [--seed N] [--scans N] [--size CELLS] [--patched]
 import cli
+import io
 import ./drive { Drive }
 import ./geometry { Cell, Side, View }
 import ./passages { may_be_flagged, must_be_flagged }
@@ -79,5 +80,11 @@ fn main() -> u8 {
   }
 
   Console.print(report.summary())
+
+  // The runtime would only report this if the exit code were 0.
+  if Stdout.flush() is :failed(reason) {
+    return io.report(lost_output, "rolling-map: output was lost: {reason}")
+  }
+
   report.verdict().exit_code
 }
