@@ -56,6 +56,11 @@ test "--seed chooses the drive, and is 1 by default" {
   expect output_of(["--scans=3"]) == outputs[0]
 }
 
+test "a wall that the old map has lost is drawn, though it's near an earlier passage" {
+  expect output_of(["--seed=15", "--scans=98"])
+    .contains("Scan 98: only the old map leaves a passage open, from (-26, -22) to (-22, -22).")
+}
+
 test "--size sets the width and height of the maps, and is 37 by default" {
   size = each(24, 37, 38, 100)
   lines = output_of(if size == 37 { ["--scans=1"] } else { ["--scans=1", "--size={size}"] }).lines()

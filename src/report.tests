@@ -115,3 +115,10 @@ test "a passage that closes and opens again in view isn't drawn again" {
   expect report.add(maps_with_wall(each("#####", "#+###"))).is_empty()
   expect report.add(maps_with_wall("#.N.#")).is_empty()
 }
+
+test "a passage in another place is drawn, even if its gap reaches one that was" {
+  var report = Report.new()
+  expect headlines(report.add(maps_with_long_wall("#######.N.#"))).size == 1
+  expect headlines(report.add(maps_with_long_wall("#.NNNNNNN.#")))
+    == ["Scan 2: only the old map leaves a passage open, from (2, 0) to (2, 4)."]
+}
