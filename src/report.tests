@@ -1,6 +1,9 @@
+import random
+import ./drive { Drive }
 import ./geometry { View }
 import ./sketches { sketch }
 import ./snapshot { Snapshot }
+import ./trial { Trial }
 
 fn maps_with_wall(wall: Str) -> Maps { sketch(".....\n?....\n{wall}\n.....\n.....") }
 
@@ -121,4 +124,56 @@ test "a passage in another place is drawn, even if its gap reaches one that was"
   expect headlines(report.add(maps_with_long_wall("#######.N.#"))).size == 1
   expect headlines(report.add(maps_with_long_wall("#.NNNNNNN.#")))
     == ["Scan 2: only the old map leaves a passage open, from (2, 0) to (2, 4)."]
+}
+
+// The cells that the robot covers as it drives a route.
+fn ground_under(route: [Cell]) -> Set<(Int, Int)> {
+  var ground = Set<(Int, Int)>()
+  for cell in route {
+    for dy in -1..=1 {
+      for dx in -1..=1 { ground.add((cell.x + dx, cell.y + dy)) }
+    }
+  }
+
+  ground
+}
+
+// Whatever counts as a repeat, each passage has to have been shown: some route that was drawn on
+// its map goes over the same ground. Nothing is drawn again while the maps stay as they are.
+fn check_every_passage_is_shown(drive: [Maps]) {
+  var report = Report.new(), shown = List<Passage>()
+  for maps in drive {
+    paragraphs = report.add(maps)
+    found = passages.find(maps)
+    shown.append(found.filter(passage => paragraphs.has(drawing.close_up(maps, passage))))
+    for passage in found {
+      ground = ground_under(passage.route)
+      expect shown.any(
+        drawn => drawn.open_on == passage.open_on and ground_under(drawn.route).has_any(ground)
+      )
+    }
+
+    expect report.add(maps).is_empty()
+  }
+}
+
+// A wall in which either map may have holes, of any width.
+fn random_wall(edit rng: random.Rng) -> Text {
+  var wall = ""
+  while wall.size < 11 {
+    wall.add(["#", "N", "O"][rng.below(3)].repeat(1 + rng.below(8)))
+  }
+
+  wall.first_bytes(11)
+}
+
+test "every passage is shown, however the holes in a wall come and go" (seed: Int) {
+  var rng = random.new(seed)
+  check_every_passage_is_shown(List.filled_by(6, _ => maps_with_long_wall(random_wall(edit rng))))
+}
+
+test "every passage on a drive is shown" {
+  var drive = Drive.new(each(1, 15, 19))
+  var trial = Trial.new(View { center: Cell { x: 0, y: 0 }, side: each(25, 37) }, is_patched: false)
+  check_every_passage_is_shown(List.filled_by(110, _ => trial.feed(drive.next_scan())))
 }
