@@ -30,6 +30,7 @@
 - On a map with an even size, the extra column and row are at the left and the top.
 - A route moves up, down, left or right, and keeps the robot's center on the map.
 - A passage is flagged wherever it is on the map, even if the robot can't get to it.
-- A passage that overlaps one already drawn for the same map isn't drawn, until that place has
+- A passage is a repeat, and isn't drawn, if one that was drawn for the same map has an overlapping
+  gap, and the robot covers some of the same ground on both routes. That lasts until the place has
   scrolled out of view. The summary and the exit code still count the scan.
 - The C module takes a size of up to 4,096 cells, so the command does too.

@@ -79,7 +79,7 @@ test "README.md's example is what a drive with no options prints" {
   expect output.contains("\n\n{indented.replace("\n    ", "\n")}\n\n")
   expect output.ends_with("""
     The maps differed after 200 of 200 scans, in up to 43 cells.
-    A difference would block a route after 45 scans. 13 passages are drawn above.
+    A difference would block a route after 45 scans. 14 passages are drawn above.
 
     """)
 }

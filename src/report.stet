@@ -1,6 +1,7 @@
 // Decides what to say about each scan of a drive, and about the whole of it.
 import ./drawing
-import ./geometry { Cell }
+import ./floor_plan { footprint }
+import ./geometry { Cell, View }
 import ./maps { Maps, Version }
 import ./passages { Passage, may_be_flagged, must_be_flagged }
 
@@ -18,9 +19,8 @@ pub type Report {
   scans_with_passage: Int = 0,
   passages_drawn: Int = 0,
 
-  // A passage lasts for many scans, and its edges shift. So it isn't drawn again while it overlaps
-  // the gap of one that was drawn, and that hasn't scrolled out of view.
-  drawn_gaps: Set<(Version, Cell)> = Set(),
+  // The passages that have been drawn, each with the part of its gap that has stayed in view.
+  drawn_in_view: List<Passage> = [],
 }
   claim 0 <= @scans_with_passage <= @differing_scans <= @scans
 
@@ -42,7 +42,7 @@ pub fn Report.add(edit self, maps: Maps) -> List<Text> {
   claim if @verdict() == :block_a_route { before == :block_a_route or may_be_flagged(maps) }
 
   @scans += 1
-  @drawn_gaps.retain(((_, cell)) => maps.view().has(cell))
+  @forget_outside(maps.view())
   differences = maps.differences()
   if differences.is_empty() { return [] }
 
@@ -65,18 +65,33 @@ pub fn Report.add(edit self, maps: Maps) -> List<Text> {
   paragraphs + @add_passages(maps, found)
 }
 
+fn Report.forget_outside(edit self, view: View) {
+  for edit passage in @drawn_in_view { passage.gap.retain(cell => view.has(cell)) }
+  @drawn_in_view.retain(passage => not passage.gap.is_empty())
+}
+
 // Returns the paragraphs about those of the passages that haven't been drawn.
 fn Report.add_passages(edit self, maps: Maps, found: [Passage]) -> List<Text> {
   var paragraphs = List<Text>()
   for passage in found {
-    if passage.gap.any(cell => @drawn_gaps.has((passage.open_on, cell))) { continue }
-    for cell in passage.gap { @drawn_gaps.add((passage.open_on, cell)) }
+    if @drawn_in_view.any(earlier => is_repeat(passage, earlier)) { continue }
+    @drawn_in_view.push(passage)
     @passages_drawn += 1
     paragraphs.append(["Scan {@scans}: {describe(passage)}", drawing.close_up(maps, passage)])
   }
 
   paragraphs
 }
+
+// A passage lasts for many scans, and its edges shift. But a gap can also grow along a wall to a
+// place that hasn't been shown, so it isn't enough that the gaps overlap.
+fn is_repeat(passage: Passage, earlier: Passage) -> Bool {
+  passage.open_on == earlier.open_on
+    and passage.gap.any(cell => earlier.gap.has(cell))
+    and ground_covered(passage.route).has_any(ground_covered(earlier.route))
+}
+
+fn ground_covered(route: [Cell]) -> Set<Cell> { Set.of(route.flat_map(cell => footprint(cell))) }
 
 fn describe(passage: Passage) -> Text {
   steps = passage.route.size - 1

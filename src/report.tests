@@ -126,6 +126,12 @@ test "a passage in another place is drawn, even if its gap reaches one that was"
     == ["Scan 2: only the old map leaves a passage open, from (2, 0) to (2, 4)."]
 }
 
+test "a passage with a gap of its own is drawn, even right beside one that was" {
+  var report = Report.new()
+  expect headlines(report.add(maps_with_long_wall("#.N.#######"))).size == 1
+  expect headlines(report.add(maps_with_long_wall("##.N.######"))).size == 1
+}
+
 // The cells that the robot covers as it drives a route.
 fn ground_under(route: [Cell]) -> Set<(Int, Int)> {
   var ground = Set<(Int, Int)>()
