@@ -10,8 +10,18 @@
   map, where the other map has no way round, or one that's over 12 steps longer. I chose the 12 so
   that stepping round a person isn't flagged, and a 3 by 3 robot. Unknown cells don't block it.
 - **Should small detours add up?** Each gap is judged by itself. So a route past three people, each
-  of whom costs 6 steps on one map, isn't flagged, though it's 18 steps longer in all. A route that's
-  cut off is always flagged, however many gaps it crosses.
+  of whom costs 6 steps on one map, isn't flagged, though it's 18 steps longer in all. A route
+  that's cut off is always flagged, however many gaps it crosses. It happens on drives:
+  `--seed 23 --scans 17` says that no difference would block a route, though the way from (-6, -5)
+  to (-6, -10) takes 23 steps on the old map and 39 on the new.
+- **Should it be flagged when only one map has room for the robot where it stands?** A passage needs
+  room on both maps at both ends, so this isn't flagged, and nor is a dead end that only one map
+  leaves open. With `--seed 49 --scans 28`, the new map has an obstacle under the robot, so no route
+  could start there, and the command says that no difference would block a route.
+- **May a way round leave the map?** Here it may not, though unknown cells on the map don't block
+  it. So an obstacle near the edge can be flagged where the robot could just step round it, and
+  that's the only reason that `--seed 5 --scans 11` exits with 3. At the default size, about one in
+  seven of the passages that are drawn wouldn't be blocked if the robot could leave the map.
 
 ## Rules that must always hold
 1. Cells that scroll into view always start as unknown.

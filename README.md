@@ -13,8 +13,9 @@ You need a C compiler to build it. Keep the folder `rolling-map.foreign` beside 
     tmp/rolling-map --seed 7 --scans 1000 --size 25  # another building, and a smaller map
     tmp/rolling-map --patched                        # with the old module's flaw mended
 
-It exits with 0 if the maps always agreed, 1 if they differed, 3 if a difference would block a
-route, 2 for a wrong option, and 101 if its output couldn't be written, as on a full disk.
+It exits with 0 if the maps always agreed, 1 if they differed, and 3 if only one of them left a
+passage open. It exits with 2 for a wrong option, and 101 if its output couldn't be written, as on
+a full disk.
 
 The old module writes each ray as it traces it, so one ray can clear what another has just hit. Here,
 in the first example, that has worn away the end of a wall:
@@ -50,7 +51,8 @@ unknown. A hit discards any evidence that the cell is free and adds 20, a ray th
 takes away 8, and each scan fades every cell by 1 toward 0.
 
 A passage is a gap that the robot, 3 by 3 cells, fits through on one map, where the other has no way
-round, or one that's over 12 steps longer.
+round, or one that's over 12 steps longer. A way round has to stay on the map. Several small detours
+on one route don't count as a passage, and nor does a dead end, or an obstacle under the robot.
 
 | Where | What |
 |-|-|
@@ -75,7 +77,8 @@ Of the new map, at every size, for a move of any length, and through each whole 
 
 Which cells a ray passes through is up to the C ray tracer, and that's only tested.
 
-Of the comparison, for any two maps (`Maps.differences` and `passages.find`):
+Of the comparison, for any two maps (`Maps.differences` and `passages.find`). A passage that's
+flagged has been found, and sets the exit code. Drawing it is only tested.
 - It lists exactly the cells that differ.
 - If the robot could drive between two places on one map but not on the other, and both have room
   for it at those places, a passage is flagged on the map that has the route.
@@ -87,8 +90,10 @@ Of the comparison, for any two maps (`Maps.differences` and `passages.find`):
   way round is exactly the shortest.
 
 Of the command, once it has read its options (`main`):
-- It simulates as many scans as were asked for, with that seed and size, and patched only if asked.
-- It exits with 101 if any of its output was lost. Otherwise the next two rules hold.
+- It runs as many scans as were asked for, with that size, and patched only if asked. The seed is
+  passed to the simulation.
+- After its last line, it checks that all of its output was written. If it wasn't, it exits with
+  101, and otherwise the next two rules hold.
 - It exits with 0 exactly when the maps were the same after every scan, and otherwise with 1 or 3.
 - It exits with 3 if, after any scan, a route was cut off or a gap had to be flagged as above. It
   only does so if one map really blocked a route of the other's.
@@ -96,11 +101,12 @@ Of the command, once it has read its options (`main`):
 ## What's only tested, or checked as it runs
 - All of the C code, including ray tracing. Both modules are compared with a plain map on generated
   scrolls, fades and scans, and the patched one with the new grid on large maps and whole drives.
-- That a gap is flagged just once, with exactly its cells, and with the shortest blocked route even
-  when that leaves the gap and comes back. A slow model checks those on random maps of up to 22 by
-  22 cells, anywhere in the world, and on three scans of a drive.
+- That a gap is flagged just once, with exactly its cells, and with the shortest blocked route that
+  stays in or beside it. A slow model checks those on random maps of up to 22 by 22 cells, anywhere
+  in the world, and on three scans of a drive.
 - All that's printed: the drawings, the summary, the example above, and which passages are drawn or
-  left out as repeats.
+  left out as repeats. On random walls and on drives, every passage is drawn, or goes over the same
+  ground as one that was.
 - The simulation, and reading the options, including the exit code for a wrong one.
 - Each answer from C is checked on every call: its evidence is in range, its map has the same size
   and center as the new one, and the ray tracer's hits are exactly the ends of the rays that hit. If
