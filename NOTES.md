@@ -15,8 +15,8 @@
   `--seed 23 --scans 17` says that no difference would block a route, though the way from (-6, -5)
   to (-6, -10) takes 23 steps on the old map and 39 on the new.
 - **Should it be flagged when only one map has room for the robot where it stands?** A passage needs
-  room on both maps at both ends, so this isn't flagged, and nor is a dead end that only one map
-  leaves open. With `--seed 49 --scans 28`, the new map has an obstacle under the robot, so no route
+  room on both maps at both ends, so this isn't flagged, and nor is a dead end that one map
+  fills in. With `--seed 49 --scans 28`, the new map has an obstacle under the robot, so no route
   could start there, and the command says that no difference would block a route.
 - **May a way round leave the map?** Here it may not, though unknown cells on the map don't block
   it. So an obstacle near the edge can be flagged where the robot could just step round it, and

@@ -52,7 +52,8 @@ takes away 8, and each scan fades every cell by 1 toward 0.
 
 A passage is a gap that the robot, 3 by 3 cells, fits through on one map, where the other has no way
 round, or one that's over 12 steps longer. A way round has to stay on the map. Several small detours
-on one route don't count as a passage, and nor does a dead end, or an obstacle under the robot.
+on one route don't count as a passage. Both maps need room at both of its ends, so nor does a dead
+end that one map fills in, or an obstacle under the robot.
 
 | Where | What |
 |-|-|
@@ -77,8 +78,8 @@ Of the new map, at every size, for a move of any length, and through each whole 
 
 Which cells a ray passes through is up to the C ray tracer, and that's only tested.
 
-Of the comparison, for any two maps (`Maps.differences` and `passages.find`). A passage that's
-flagged has been found, and sets the exit code. Drawing it is only tested.
+Of the comparison, for any two maps (`Maps.differences` and `passages.find`). Here "flagged" means
+that a passage is found. Drawing it is only tested.
 - It lists exactly the cells that differ.
 - If the robot could drive between two places on one map but not on the other, and both have room
   for it at those places, a passage is flagged on the map that has the route.
