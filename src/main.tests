@@ -83,3 +83,9 @@ test "README.md's example is what a drive with no options prints" {
 
     """)
 }
+
+test "an obstacle under the robot on just one map blocks a route" {
+  Env.arguments = ["--seed", "49", "--scans", "28"]
+  expect main() == 3
+  expect not Stdout.out.contains("No difference would block a route.")
+}
