@@ -5,6 +5,7 @@ import ./drive { Drive }
 import ./geometry { Cell, Side, View }
 import ./passages { may_be_flagged, must_be_flagged }
 import ./report { Report }
+import ./routes { has_room }
 import ./trial { Trial }
 
 // Shows a simulated drive to the old C obstacle grid and to the new wraparound one, and compares
@@ -37,6 +38,12 @@ spec fn one_may_be_flagged() -> Bool {
   any Trial.feed(_, _) returned maps { may_be_flagged(maps) }
 }
 
+spec fn one_stranded_the_robot() -> Bool {
+  any Trial.feed(_, scan) returned maps {
+    has_room(maps.old_map, scan.robot) != has_room(maps.new_map, scan.robot)
+  }
+}
+
 fn main() -> u8 {
   // It only gives a verdict once all that it printed has been written.
   claim if Trial.feed called { (result != lost_output) == Stdout.flush returned :done }
@@ -47,7 +54,8 @@ fn main() -> u8 {
     (result == 0 or result == 1 or result == 3)
       and (result == 0) == were_always_the_same()
       and (not one_must_be_flagged() or result == 3)
-      and (result != 3 or one_may_be_flagged())
+      and (not one_stranded_the_robot() or result == 3)
+      and (result != 3 or one_may_be_flagged() or one_stranded_the_robot())
   }
 
   // The drive is the one that was asked for.

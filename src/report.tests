@@ -2,6 +2,7 @@ import random
 import ./drive { Drive }
 import ./geometry { View }
 import ./sketches { sketch }
+import ./slow_routes { room_on }
 import ./snapshot { Snapshot }
 import ./trial { Trial }
 
@@ -182,4 +183,31 @@ test "every passage on a drive is shown" {
   var drive = Drive.new(each(1, 15, 19))
   var trial = Trial.new(View { center: Cell { x: 0, y: 0 }, side: each(25, 37) }, is_patched: false)
   check_every_passage_is_shown(List.filled_by(110, _ => trial.feed(drive.next_scan())))
+}
+
+// Maps of this size with a few obstacles, each of which is on one map or on both.
+fn random_maps(side: Int, edit rng: random.Rng) -> Maps {
+  marks = "#NOn+?......................"
+  rows = List.filled_by(side, _ => {
+    var row = ""
+    for _ in 0..side { row.push(marks[rng.below(marks.size)]) }
+    row
+  })
+
+  sketch(rows.join("\n"))
+}
+
+test "I'm told that no route would be blocked only if none would be" (seed: Int) {
+  var rng = random.new(seed), report = Report.new(), is_blocked = false
+  side = 1 + rng.below(7)
+  for _ in 0..4 {
+    maps = random_maps(side, edit rng)
+    robot = maps.view().center
+    if room_on(maps.old_map).has(robot) != room_on(maps.new_map).has(robot) { is_blocked = true }
+    if not passages.find(maps).is_empty() { is_blocked = true }
+
+    _ = report.add(maps)
+    expect report.summary().contains("\nA difference would block a route") == is_blocked
+    if is_blocked { expect not report.summary().contains("No difference") }
+  }
 }
