@@ -1,6 +1,6 @@
 // Where a map has room for the robot, and the routes between those cells. The robot covers 3 by 3
 // cells, and a step takes it one cell up, down, left or right.
-import ./evidence { is_obstacle }
+import ./evidence { is_obstacle, unknown }
 import ./flood { Flood, has_a_route, meets_if_either_is_spent, misses_no_route }
 import ./geometry { Cell, View }
 import ./routes { Route, covers, has_room, is_route, is_shortest }
@@ -62,6 +62,13 @@ pub fn footprint(center: Cell) -> List<Cell> {
   claim every cell: Cell { result.has(cell) == covers(center, cell) }
 
   List.filled_by(9, at => Cell { x: center.x + at % 3 - 1, y: center.y + at / 3 - 1 })
+}
+
+// For a single cell, this is much quicker than making a plan of the whole map.
+pub fn fits_on(map: Snapshot, center: Cell) -> Bool {
+  claim result == has_room(map, center)
+
+  map.view.has(center) and not footprint(center).any(cell => is_obstacle(map.at(cell) else unknown))
 }
 
 pub fn FloorPlan.fits(self, center: Cell) -> Bool {

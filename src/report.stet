@@ -4,6 +4,7 @@ import ./floor_plan { footprint }
 import ./geometry { Cell, View }
 import ./maps { Maps, Version }
 import ./passages { Passage, may_be_flagged, must_be_flagged }
+import ./stranding { only_map_with_room, strands_robot }
 
 // 2 is for a mistake in the command line.
 pub table Verdict | exit_code: u8 {
@@ -16,13 +17,14 @@ pub type Report {
   scans: Int = 0,
   differing_scans: Int = 0,
   most_differences: Int = 0,
-  scans_with_passage: Int = 0,
+  blocking_scans: Int = 0,  // These had a passage, or stranded the robot, or both.
+  stranding_scans: Int = 0,
   passages_drawn: Int = 0,
 
   // The passages that have been drawn, each with the part of its gap that has stayed in view.
   drawn_in_view: List<Passage> = [],
 }
-  claim 0 <= @scans_with_passage <= @differing_scans <= @scans
+  claim 0 <= @stranding_scans <= @blocking_scans <= @differing_scans <= @scans
 
 pub fn Report.new() -> Report {
   claim result.verdict() == :agree
@@ -37,9 +39,14 @@ pub fn Report.add(edit self, maps: Maps) -> List<Text> {
   // The verdict is that the maps agree for just as long as they've always been the same.
   claim (@verdict() == :agree) == (before == :agree and maps.old_map == maps.new_map)
 
-  // A blocked route always sets the verdict, for good, and nothing else does.
-  claim if before == :block_a_route or must_be_flagged(maps) { @verdict() == :block_a_route }
-  claim if @verdict() == :block_a_route { before == :block_a_route or may_be_flagged(maps) }
+  // A blocked route or a stranded robot always sets the verdict, for good, and nothing else does.
+  claim if before == :block_a_route or must_be_flagged(maps) or strands_robot(maps) {
+    @verdict() == :block_a_route
+  }
+
+  claim if @verdict() == :block_a_route {
+    before == :block_a_route or may_be_flagged(maps) or strands_robot(maps)
+  }
 
   @scans += 1
   @forget_outside(maps.view())
@@ -60,8 +67,10 @@ pub fn Report.add(edit self, maps: Maps) -> List<Text> {
 
   @differing_scans += 1
   @most_differences = max(@most_differences, differences.size)
+  is_stranded = only_map_with_room(maps) is not none
   found = passages.find(maps)
-  if not found.is_empty() { @scans_with_passage += 1 }
+  if is_stranded { @stranding_scans += 1 }
+  if is_stranded or not found.is_empty() { @blocking_scans += 1 }
   paragraphs + @add_passages(maps, found)
 }
 
@@ -108,13 +117,7 @@ fn describe(passage: Passage) -> Text {
 }
 
 pub fn Report.verdict(self) -> Verdict {
-  if @scans_with_passage > 0 {
-    :block_a_route
-  } else if @differing_scans > 0 {
-    :differ
-  } else {
-    :agree
-  }
+  if @blocking_scans > 0 { :block_a_route } else if @differing_scans > 0 { :differ } else { :agree }
 }
 
 pub fn Report.summary(self) -> Text {
@@ -124,9 +127,16 @@ pub fn Report.summary(self) -> Text {
     :agree => "The maps agreed in every cell, for {scans}."
     :differ => "{differed}\nNo difference would block a route."
     :block_a_route => {
-      blocked = @scans_with_passage.with_noun("scan", "scans")
+      blocked = @blocking_scans.with_noun("scan", "scans")
       drawn = @passages_drawn.with_noun("passage is", "passages are")
-      "{differed}\nA difference would block a route after {blocked}. {drawn} drawn above."
+      var text =
+        "{differed}\nA difference would block a route after {blocked}. {drawn} drawn above."
+      if @stranding_scans > 0 {
+        stranded = @stranding_scans.with_noun("scan", "scans")
+        text.add("\nOnly one map had room for the robot after {stranded}.")
+      }
+
+      text
     }
   }
 }

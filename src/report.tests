@@ -39,6 +39,7 @@ test "the verdict is the worst of the whole drive" {
   expect report.summary().lines() == [
     "The maps differed after 4 of 6 scans, in up to 2 cells.",
     "A difference would block a route after 2 scans. 1 passage is drawn above.",
+    "Only one map had room for the robot after 2 scans.",
   ]
 }
 
@@ -183,6 +184,17 @@ test "every passage on a drive is shown" {
   var drive = Drive.new(each(1, 15, 19))
   var trial = Trial.new(View { center: Cell { x: 0, y: 0 }, side: each(25, 37) }, is_patched: false)
   check_every_passage_is_shown(List.filled_by(110, _ => trial.feed(drive.next_scan())))
+}
+
+test "each scan that strands the robot is counted, though it has no passage" {
+  (count, scans) = each((1, "1 scan"), (2, "2 scans"), (1000, "1,000 scans"))
+  var report = Report.new()
+  for _ in 0..count { _ = report.add(sketch("N..\n...\n...")) }
+  _ = report.add(sketch("+..\n...\n..."))
+  expect report.summary().lines()[1..] == [
+    "A difference would block a route after {scans}. 0 passages are drawn above.",
+    "Only one map had room for the robot after {scans}.",
+  ]
 }
 
 // Maps of this size with a few obstacles, each of which is on one map or on both.
