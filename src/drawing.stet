@@ -11,7 +11,7 @@ pub const legend = """
   x grows to the right, and y downward.
   """
 
-// How many cells a close-up shows on each side of a route.
+// How many cells a close-up shows on each side of a route, or of the robot.
 const margin = 5
 
 // The cells to draw, including those at the edges.
@@ -26,27 +26,36 @@ pub fn whole_maps(maps: Maps) -> Text {
   )
 }
 
-// Shows the passage's route on the map that leaves it open. There's room here to give each cell two
-// columns, which makes it square.
+// Shows the passage's route on the map that leaves it open.
 pub fn close_up(maps: Maps, passage: Passage) -> Text {
-  area = area_around(passage.route, margin, maps.view())
+  close_up_of(area_around(passage.route, margin, maps.view()), maps, passage.open_on, passage.route)
+}
+
+// Shows what's around the robot, when only one map has room for it.
+pub fn robot_close_up(maps: Maps, open_on: Version) -> Text {
+  close_up_of(area_around([maps.view().center], margin, maps.view()), maps, open_on, route: [])
+}
+
+fn close_up_of(area: Area, maps: Maps, open_on: Version, route: [Cell]) -> Text {
   side_by_side(
-    close_up_panel(:old_map, maps.old_map, maps.new_map, passage, area),
-    close_up_panel(:new_map, maps.new_map, maps.old_map, passage, area),
+    close_up_panel(:old_map, maps.old_map, maps.new_map, open_on, route, area),
+    close_up_panel(:new_map, maps.new_map, maps.old_map, open_on, route, area),
   )
 }
 
+// There's room here to give each cell two columns, which makes it square.
 fn close_up_panel(
   version: Version,
   map: Snapshot,
   other: Snapshot,
-  passage: Passage,
+  open_on: Version,
+  route: [Cell],
   area: Area,
 ) -> List<Text> {
-  is_open = version == passage.open_on
+  is_open = version == open_on
   title = "{version.word}: {if is_open { "open" } else { "blocked" }}"
   panel(title, area, cell => {
-    if is_open and passage.route.has(cell) { "* " } else { "{symbol(map, other, cell)} " }
+    if is_open and route.has(cell) { "* " } else { "{symbol(map, other, cell)} " }
   })
 }
 

@@ -42,6 +42,28 @@ test "a close-up shows five cells on each side of the route, or up to the map's 
     """
 }
 
+test "a close-up of the robot shows five cells each way, and no route" {
+  floor = "..............\n"
+  maps =
+    sketch("{floor.repeat(2)}.##.........##\n{floor.repeat(5)}........O.....\n{floor.repeat(5)}")
+  expect robot_close_up(maps, :new_map) == """
+    old: blocked              new: open
+    +----------------------+  +----------------------+
+    |# . . . . . . . . . # |  |# . . . . . . . . . # |
+    |. . . . . . . . . . . |  |. . . . . . . . . . . |
+    |. . . . . . . . . . . |  |. . . . . . . . . . . |
+    |. . . . . . . . . . . |  |. . . . . . . . . . . |
+    |. . . . . . . . . . . |  |. . . . . . . . . . . |
+    |. . . . . @ . . . . . |  |. . . . . @ . . . . . |
+    |. . . . . . X . . . . |  |. . . . . . ? . . . . |
+    |. . . . . . . . . . . |  |. . . . . . . . . . . |
+    |. . . . . . . . . . . |  |. . . . . . . . . . . |
+    |. . . . . . . . . . . |  |. . . . . . . . . . . |
+    |. . . . . . . . . . . |  |. . . . . . . . . . . |
+    +----------------------+  +----------------------+
+    """
+}
+
 test "the faintest obstacle is drawn as one" { expect whole_maps(sketch("n")).contains("|?|  |X|") }
 
 test "the robot is drawn over any cell that the maps agree on" {

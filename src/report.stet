@@ -21,6 +21,9 @@ pub type Report {
   stranding_scans: Int = 0,
   passages_drawn: Int = 0,
 
+  // If the latest scan stranded the robot, this is the map that had room for it.
+  room_only_on: Version? = none,
+
   // The passages that have been drawn, each with the part of its gap that has stayed in view.
   drawn_in_view: List<Passage> = [],
 }
@@ -50,6 +53,7 @@ pub fn Report.add(edit self, maps: Maps) -> List<Text> {
 
   @scans += 1
   @forget_outside(maps.view())
+  room_before = replace(edit @room_only_on, only_map_with_room(maps))
   differences = maps.differences()
   if differences.is_empty() { return [] }
 
@@ -67,10 +71,18 @@ pub fn Report.add(edit self, maps: Maps) -> List<Text> {
 
   @differing_scans += 1
   @most_differences = max(@most_differences, differences.size)
-  is_stranded = only_map_with_room(maps) is not none
+  if @room_only_on is some(open_on) {
+    @stranding_scans += 1
+    if open_on != room_before {
+      paragraphs.append([
+        "Scan {@scans}: only the {open_on.word} map has room for the robot where it stands, at {maps.view().center}.",
+        drawing.robot_close_up(maps, open_on),
+      ])
+    }
+  }
+
   found = passages.find(maps)
-  if is_stranded { @stranding_scans += 1 }
-  if is_stranded or not found.is_empty() { @blocking_scans += 1 }
+  if @room_only_on is not none or not found.is_empty() { @blocking_scans += 1 }
   paragraphs + @add_passages(maps, found)
 }
 

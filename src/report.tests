@@ -8,10 +8,19 @@ import ./trial { Trial }
 
 fn maps_with_wall(wall: Str) -> Maps { sketch(".....\n?....\n{wall}\n.....\n.....") }
 
-test "a passage is drawn on the map that leaves it open" {
+test "a passage is drawn on the map that leaves it open, after a robot that's stranded in it" {
   var report = Report.new()
   _ = report.add(maps_with_wall("#+###"))
   expect report.add(maps_with_wall("#.N.#")).join("\n") == """
+    Scan 2: only the old map has room for the robot where it stands, at (2, 2).
+    old: open     new: blocked
+    +----------+  +----------+
+    |. . . . . |  |. . . . . |
+    |  . . . . |  |  . . . . |
+    |# . o . # |  |# . X . # |
+    |. . . . . |  |. . . . . |
+    |. . . . . |  |. . . . . |
+    +----------+  +----------+
     Scan 2: only the old map leaves a passage open, from (2, 0) to (2, 4).
     It takes 4 steps. On the new map, there's no way round.
     old: open     new: blocked
@@ -46,13 +55,13 @@ test "the verdict is the worst of the whole drive" {
 test "a passage is drawn again only if it changes maps, or has been out of view" {
   var report = Report.new()
   doorway = maps_with_wall("#.N.#")
-  expect report.add(doorway).any(paragraph => paragraph.contains("only the old map"))
+  expect headlines(report.add(doorway))[0].contains("only the old map")
   expect report.add(doorway).is_empty()
-  expect report.add(maps_with_wall("#.O.#"))[0].contains("only the new map")
+  expect headlines(report.add(maps_with_wall("#.O.#")))[0].contains("only the new map")
 
   elsewhere = Snapshot { ..doorway.new_map, view: View { center: Cell { x: 9, y: 2 }, side: 5 } }
   expect report.add(Maps { old_map: elsewhere, new_map: elsewhere }).is_empty()
-  expect report.add(doorway)[0].contains("only the old map")
+  expect headlines(report.add(doorway))[0].contains("only the old map")
 }
 
 // Maps with a wall across row 2, and room for a passage at each end of it.
@@ -116,9 +125,15 @@ test "the first difference is drawn whole, with a legend and every cell that dif
 
 test "a passage that closes and opens again in view isn't drawn again" {
   var report = Report.new()
-  expect headlines(report.add(maps_with_wall("#.N.#"))).size == 1
+  doorway = maps_with_wall("#.N.#")
+  expect headlines(report.add(doorway)).size == 1
   expect report.add(maps_with_wall(each("#####", "#+###"))).is_empty()
-  expect report.add(maps_with_wall("#.N.#")).is_empty()
+
+  // The robot stands in the doorway, so it's stranded afresh, but nothing else is said.
+  expect report.add(doorway) == [
+    "Scan 3: only the old map has room for the robot where it stands, at (2, 2).",
+    drawing.robot_close_up(doorway, :old_map),
+  ]
 }
 
 test "a passage in another place is drawn, even if its gap reaches one that was" {
@@ -197,6 +212,35 @@ test "each scan that strands the robot is counted, though it has no passage" {
   ]
 }
 
+fn strandings(paragraphs: [Text]) -> List<Text> {
+  paragraphs.filter(text => text.contains("where it stands"))
+}
+
+test "a robot that stays stranded on the same map is drawn once, even if it moves" {
+  var report = Report.new()
+  maps = sketch("N..\n...\n...")
+  expect strandings(report.add(maps)).size == 1
+
+  view = View { center: Cell { x: each(1, 2, 50), y: 1 }, side: 3 }
+  moved = Maps {
+    old_map: Snapshot { ..maps.old_map, view },
+    new_map: Snapshot { ..maps.new_map, view },
+  }
+
+  expect report.add(moved).is_empty()
+}
+
+test "a stranded robot is drawn again after a scan that didn't strand it on that map" {
+  var report = Report.new()
+  stranded = sketch("N..\n...\n...")
+  _ = report.add(stranded)
+
+  // The maps agree, or neither has room, or the other one does.
+  _ = report.add(sketch("{each(".", "#", "+", "O")}..\n...\n..."))
+  expect strandings(report.add(stranded))
+    == ["Scan 3: only the old map has room for the robot where it stands, at (1, 1)."]
+}
+
 // Maps of this size with a few obstacles, each of which is on one map or on both.
 fn random_maps(side: Int, edit rng: random.Rng) -> Maps {
   marks = "#NOn+?......................"
@@ -221,5 +265,35 @@ test "I'm told that no route would be blocked only if none would be" (seed: Int)
     _ = report.add(maps)
     expect report.summary().contains("\nA difference would block a route") == is_blocked
     if is_blocked { expect not report.summary().contains("No difference") }
+  }
+}
+
+test "a stranded robot is drawn and counted as the slow model says" (seed: Int) {
+  var rng = random.new(seed), report = Report.new(), previous = "", stranded = 0, blocked = 0
+  side = 1 + rng.below(7)
+  for scan in 1..=8 {
+    maps = random_maps(side, edit rng)
+    robot = maps.view().center
+    on_old = room_on(maps.old_map).has(robot)
+    on_new = room_on(maps.new_map).has(robot)
+    word = if on_old == on_new { "" } else if on_old { "old" } else { "new" }
+    line = "Scan {scan}: only the {word} map has room for the robot where it stands, at {robot}."
+    expect strandings(report.add(maps)) == if word == "" or word == previous { [] } else { [line] }
+
+    previous = word
+    if word != "" { stranded += 1 }
+    if word != "" or not passages.find(maps).is_empty() { blocked += 1 }
+  }
+
+  summary = report.summary()
+  if blocked > 0 {
+    expect summary.contains("would block a route after {blocked} scan")
+  }
+
+  if stranded > 0 {
+    expect summary.lines()[2]
+      .starts_with("Only one map had room for the robot after {stranded} scan")
+  } else {
+    expect not summary.contains("Only one map")
   }
 }
