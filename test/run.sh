@@ -31,6 +31,11 @@ if grep -q '.\{81\}' out; then echo "a line is wider than 80 columns"; exit 1; f
 expect_exit 3 --scans 2000
 expect_text out " $(grep -c 'leaves a passage open' out) passages are drawn above."
 
+# A stranded robot is flagged and drawn, even on the largest map.
+expect_exit 3 --seed 49 --scans 28 --size 4096
+expect_text out 'Scan 28: only the old map has room for the robot where it stands, at (0, 12).'
+expect_text out 'Only one map had room for the robot after 1 scan.'
+
 # The largest map and the smallest.
 expect_exit 3 --size 4096 --scans 20
 border=$(sed -n 4p out)
