@@ -1,29 +1,9 @@
 # Notes
 
-## Open questions
-- **Do the spec's three rules bind the old C module too?** I took them as rules for the new grid,
-  since two modules that both kept them would leave no differences to draw. The old module keeps
-  rules 1 and 3. It breaks rule 2 in the way that such code often does: it writes each ray as it
-  traces it, so a later ray wears away an earlier one's hit. `--patched` mends that, and the two
-  maps then have to agree everywhere.
-- **What is a passage?** The spec doesn't say. Here it's a gap that the robot fits through on one
-  map, where the other map has no way round, or one that's over 12 steps longer. I chose the 12 so
-  that stepping round a person isn't flagged, and a 3 by 3 robot. Unknown cells don't block it.
-- **Should small detours add up?** Each gap is judged by itself. So a route past three people, each
-  of whom costs 6 steps on one map, isn't flagged, though it's 18 steps longer in all. A route
-  that's cut off is always flagged, however many gaps it crosses. It happens on drives:
-  `--seed 23 --scans 17` says that no difference would block a route, though the way from (-6, -5)
-  to (-6, -10) takes 23 steps on the old map and 39 on the new.
-- **Should it be flagged when only one map has room for the robot where it stands?** A passage needs
-  room on both maps at both ends, so this isn't flagged, and nor is a dead end that one map
-  fills in. With `--seed 49 --scans 28`, the new map has an obstacle under the robot, so no route
-  could start there, and the command says that no difference would block a route.
-- **May a way round leave the map?** Here it may not, though unknown cells on the map don't block
-  it. So an obstacle near the edge can be flagged where the robot could just step round it, and
-  that's the only reason that `--seed 5 --scans 11` exits with 3. At the default size, about one in
-  seven of the passages that are drawn wouldn't be blocked if the robot could leave the map.
-
 ## Rules that must always hold
+The first three are the spec's, and bind the new grid only. The old module keeps its flaw, which
+breaks rule 2, unless it's patched.
+
 1. Cells that scroll into view always start as unknown.
 2. Within one scan, a cell that's been hit is never cleared by another ray.
 3. Scrolling alone leaves the evidence in every retained cell exactly as it was.
@@ -31,6 +11,10 @@
 5. I'm never told that the maps agree when a cell differs, or that a cell differs when it doesn't.
 6. If I could drive between two places on one map but not on the other, and both maps have room for
    the robot at those places, a passage is flagged. Every passage that's flagged is real.
+7. If only one map has room for the robot where it stands, after any scan, I'm never told that no
+   difference would block a route.
+8. The command only exits with 3 if one map really blocked a route of the other's, or only one had
+   room for the robot.
 
 ## Other rules
 - Each scan scrolls the map to the robot, then fades it, and then adds the rays.
@@ -39,8 +23,18 @@
 - The part of a ray that's off the map is dropped.
 - On a map with an even size, the extra column and row are at the left and the top.
 - A route moves up, down, left or right, and keeps the robot's center on the map.
+- A passage is a gap that the robot, 3 by 3 cells, fits through on one map, where the other has no
+  way round, or one that's over 12 steps longer. A dead end that one map fills in isn't one.
+- Only an obstacle takes up room. A cell that's unknown, or off the map, doesn't.
+- Small detours don't add up. Each gap is judged by itself.
+- A way round has to stay on the map, since the robot can only plan on the map that it has.
 - A passage is flagged wherever it is on the map, even if the robot can't get to it.
 - A passage is a repeat, and isn't drawn, if one that was drawn for the same map has an overlapping
   gap, and the robot covers some of the same ground on both routes. That lasts until the place has
   scrolled out of view. The summary and the exit code still count the scan.
+- A stranded robot isn't drawn again if the scan just before stranded it on the same map, even if it
+  has moved. Its close-up shows 5 cells each way, as far as the map goes. It comes after the first
+  differing maps, and before that scan's passages.
+- Each scan that strands the robot, drawn or not, counts among those after which a difference would
+  block a route, and only once if it has a passage too. It isn't counted as a passage.
 - The C module takes a size of up to 4,096 cells, so the command does too.

@@ -3,7 +3,8 @@
 A robot keeps a square map that slides along as it drives. This command tries a new wraparound grid
 against the lab's older C module. It shows both the same simulated drive, through rooms with railings
 and people who pace, and compares every cell after each scan. It draws the first maps that differ,
-and any passage that only one of them leaves open. Both use the C module's ray tracing.
+any passage that only one of them leaves open, and the robot when only one has room for it. Both use
+the C module's ray tracing.
 
 ## Running it
 You need a C compiler to build it. Keep the folder `rolling-map.foreign` beside the program.
@@ -14,8 +15,8 @@ You need a C compiler to build it. Keep the folder `rolling-map.foreign` beside 
     tmp/rolling-map --patched                        # with the old module's flaw mended
 
 It exits with 0 if the maps always agreed, 1 if they differed, and 3 if only one of them left a
-passage open. It exits with 2 for a wrong option, and 101 if its output couldn't be written, as on
-a full disk.
+passage open or had room for the robot. It exits with 2 for a wrong option, and 101 if its output
+couldn't be written, as on a full disk.
 
 The old module writes each ray as it traces it, so one ray can clear what another has just hit. Here,
 in the first example, that has worn away the end of a wall:
@@ -53,7 +54,11 @@ takes away 8, and each scan fades every cell by 1 toward 0.
 A passage is a gap that the robot, 3 by 3 cells, fits through on one map, where the other has no way
 round, or one that's over 12 steps longer. A way round has to stay on the map. Several small detours
 on one route don't count as a passage. Both maps need room at both of its ends, so nor does a dead
-end that one map fills in, or an obstacle under the robot.
+end that one map fills in.
+
+A scan strands the robot if exactly one map then has room for it where it stands. That counts as
+blocking a route too, and gets a close-up of its own, as with `--seed 49 --scans 28`. The summary
+then ends with the number of such scans. If neither map has room, that isn't flagged.
 
 | Where | What |
 |-|-|
@@ -61,6 +66,7 @@ end that one map fills in, or an obstacle under the robot.
 | src/grid.stet, evidence.stet | The new grid |
 | src/trial.stet, maps.stet | Feeding both maps, and comparing them |
 | src/passages.stet, floor_plan.stet, flood.stet | Finding passages |
+| src/stranding.stet | Whether only one map has room for the robot |
 | src/routes.stet, route_lemmas.stet | What the claims mean by a route, and facts for their proofs |
 | src/report.stet, drawing.stet | What's printed |
 | src/drive.stet, building.stet, sensor.stet, shapes.stet | The simulation |
@@ -78,8 +84,8 @@ Of the new map, at every size, for a move of any length, and through each whole 
 
 Which cells a ray passes through is up to the C ray tracer, and that's only tested.
 
-Of the comparison, for any two maps (`Maps.differences` and `passages.find`). Here "flagged" means
-that a passage is found. Drawing it is only tested.
+Of the comparison, for any two maps (`Maps.differences`, `passages.find` and `only_map_with_room`).
+Here "flagged" means that a passage or a stranded robot is found. Drawing it is only tested.
 - It lists exactly the cells that differ.
 - If the robot could drive between two places on one map but not on the other, and both have room
   for it at those places, a passage is flagged on the map that has the route.
@@ -89,6 +95,8 @@ that a passage is found. Drawing it is only tested.
 - Every passage is real. The robot can drive its route on the open map, and the other map has room
   at both ends, but no way round or one that's over 12 steps longer. The length that's given for the
   way round is exactly the shortest.
+- The robot is flagged as stranded exactly when just one map has room for it, and the map that's
+  given is the one that has.
 
 Of the command, once it has read its options (`main`):
 - It runs as many scans as were asked for, with that size, and patched only if asked. The seed is
@@ -96,8 +104,9 @@ Of the command, once it has read its options (`main`):
 - After its last line, it checks that all of its output was written. If it wasn't, it exits with
   101, and otherwise the next two rules hold.
 - It exits with 0 exactly when the maps were the same after every scan, and otherwise with 1 or 3.
-- It exits with 3 if, after any scan, a route was cut off or a gap had to be flagged as above. It
-  only does so if one map really blocked a route of the other's.
+- It exits with 3 if, after any scan, a route was cut off, a gap had to be flagged as above, or only
+  one map had room for the robot where it stood. It only does so if one map really blocked a route
+  of the other's, or only one had room for the robot.
 
 ## What's only tested, or checked as it runs
 - All of the C code, including ray tracing. Both modules are compared with a plain map on generated
@@ -107,7 +116,8 @@ Of the command, once it has read its options (`main`):
   in the world, and on three scans of a drive.
 - All that's printed: the drawings, the summary, the example above, and which passages are drawn or
   left out as repeats. On random walls and on drives, every passage is drawn, or goes over the same
-  ground as one that was.
+  ground as one that was. On random maps, a slow model checks when a stranded robot is reported,
+  the summary's counts of such scans, and that it then never says that no route would be blocked.
 - The simulation, and reading the options, including the exit code for a wrong one.
 - Each answer from C is checked on every call: its evidence is in range, its map has the same size
   and center as the new one, and the ray tracer's hits are exactly the ends of the rays that hit. If
