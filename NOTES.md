@@ -1,5 +1,10 @@
 # Notes
 
+## Open questions
+- With `--scans N`, is a broken `scan` line just after scan N an error? For now it isn't: the word
+  `scan` starts scan N + 1, which is ignored, so a recording that breaks off there can be replayed.
+  Any other bad line before that word is part of scan N, and is an error.
+
 ## Rules that must always hold
 The first three are the spec's, and bind the new grid only. The old module keeps its flaw, which
 breaks rule 2, unless it's patched.
@@ -15,6 +20,10 @@ breaks rule 2, unless it's patched.
    difference would block a route.
 8. The command only exits with 3 if one map really blocked a route of the other's, or only one had
    room for the robot.
+9. Replaying a saved drive, with the same size and patch, prints the same report and exits the same
+   way.
+10. A saved cut shows what the drive's last scan showed, and no fewer final scans do.
+11. A recording with an error in the part that's run never gets a verdict, and never changes a file.
 
 ## Other rules
 - Each scan scrolls the map to the robot, then fades it, and then adds the rays.
@@ -38,3 +47,9 @@ breaks rule 2, unless it's patched.
 - Each scan that strands the robot, drawn or not, counts among those after which a difference would
   block a route, and only once if it has a passage too. It isn't counted as a passage.
 - The C module takes a size of up to 4,096 cells, so the command does too.
+- A recording's lines may be of any length, and a comment may hold any bytes. A number may have
+  leading zeros, or be `-0`. Outside a comment, a byte-order mark or a CR with no LF is an error.
+- The limit of 900,000,000 is on a ray's end as well as on the robot.
+- A write that fails stops the drive, and there's no summary. A cut is written after the summary,
+  and if that fails, no line about the cut follows.
+- `--save` needs a file that it can replace, so `-` is a wrong option, and a pipe is a failed write.
