@@ -1,27 +1,35 @@
-// rolling-map [--seed N] [--scans N] [--size CELLS] [--patched]
+// rolling-map [--seed N | --replay FILE] [--scans N] [--size CELLS] [--patched]
 import cli
 import io
 import ./drive { Drive }
 import ./geometry { Cell, Side, View }
 import ./passages { may_be_flagged, must_be_flagged }
+import ./recording { Recording }
 import ./report { Report }
 import ./routes { has_room }
+import ./scan { Scan }
 import ./trial { Trial }
 
-// Shows a simulated drive to the old C obstacle grid and to the new wraparound one, and compares
-// their maps after each scan.
+// Shows a simulated or recorded drive to the old C obstacle grid and to the new wraparound one, and
+// compares their maps after each scan.
 data Options {
-  seed: Int = 1,           // which building and drive to simulate
-  scans: ScanCount = 200,  // how long to drive
-  size: Side = 37,         // the map's width and height
-  patched: Bool,           // stop the old module's rays from clearing what the same scan hits
-}
+  seed: Int?,               // which building and drive to simulate (default: 1)
+  replay: cli.FileOrDash?,  // run this recording instead
+  scans: ScanCount?,        // how long to drive (default: 200, or the whole recording)
+  size: Side = 37,          // the map's width and height
+  patched: Bool,            // stop the old module's rays from clearing what the same scan hits
+} where seed is none or replay is none, "--seed can't be given with --replay"
 
 Options is cli.Cli {
-  seed as "--seed N", scans as "--scans N", size as "--size CELLS"
+  seed as "--seed N", replay as "--replay FILE", scans as "--scans N", size as "--size CELLS"
 }
 
 type ScanCount = Int where it >= 1
+
+const default_seed = 1
+const default_scans = 200
+
+const bad_recording: u8 = 2
 
 // This is the exit code that the runtime gives for lost output.
 const lost_output: u8 = 101
@@ -44,49 +52,105 @@ spec fn one_stranded_the_robot() -> Bool {
   }
 }
 
-fn main() -> u8 {
-  // It only gives a verdict once all that it printed has been written.
-  claim if Trial.feed called { (result != lost_output) == Stdout.flush returned :done }
-  claim before Console.print(_) { Stdout.flush never called }
+// Where the scans come from.
+type Source = simulated(Drive) | replayed(Recording)
 
+fn Source.open(options: Options) -> Source {
+  match options.replay {
+    some(file) => :replayed(Recording.open(file.path()))
+    none => :simulated(Drive.new(options.seed else default_seed))
+  }
+}
+
+fn Source.next_scan(edit self) -> Scan? {
+  match edit self {
+    :simulated(drive) => drive.next_scan()
+    :replayed(recording) => recording.next_scan()
+  }
+}
+
+// Runs the drive, and prints all of its report but the summary.
+fn compare(options: Options) -> Report {
   // The verdict tells the truth about the maps after every scan.
-  claim if Trial.feed called and result != lost_output {
-    (result == 0 or result == 1 or result == 3)
-      and (result == 0) == were_always_the_same()
-      and (not one_must_be_flagged() or result == 3)
-      and (not one_stranded_the_robot() or result == 3)
-      and (result != 3 or one_may_be_flagged() or one_stranded_the_robot())
+  claim if succeeds {
+    (result.verdict() == :agree) == were_always_the_same()
+      and (not one_must_be_flagged() or result.verdict() == :block_a_route)
+      and (not one_stranded_the_robot() or result.verdict() == :block_a_route)
+      and (result.verdict() != :block_a_route or one_may_be_flagged() or one_stranded_the_robot())
   }
 
   // The drive is the one that was asked for.
-  claim every cli.read<Options>(_, _, _, _, _) returned options {
-    Trial.feed.calls.size == options.scans
-  }
-
-  claim before Drive.new(seed) {
-    any cli.read<Options>(_, _, _, _, _) returned options { seed == options.seed }
-  }
-
+  claim if succeeds and options.replay is none { Trial.feed.calls.size == (options.scans else 200) }
+  claim before Drive.new(seed) { seed == (options.seed else 1) }
   claim before Trial.new(view, is_patched) {
-    any cli.read<Options>(_, _, _, _, _) returned options {
-      view.side == options.size and is_patched == options.patched
-    }
+    view.side == options.size and is_patched == options.patched
   }
 
   claim Drive.new.calls.size <= 1 and Trial.new.calls.size <= 1
-  claim before Trial.feed(_, scan) { last Drive.next_scan returned latest and latest == scan }
-
-  options = cli.read<Options>("rolling-map") catch e { return cli.report(e) }
-  var drive = Drive.new(options.seed), report = Report.new()
-  var trial = Trial.new(View { center: Cell { x: 0, y: 0 }, side: options.size }, options.patched)
-  for done in 0..options.scans {
-    invariant Trial.feed.calls.size == done
-    invariant (report.verdict() == :agree) == were_always_the_same()
-
-    maps = trial.feed(drive.next_scan())
-    for paragraph in report.add(maps) { Console.print("{paragraph}\n") }
+  claim before Trial.feed(_, scan) {
+    if options.replay is none {
+      last Drive.next_scan returned latest and latest == scan
+    } else {
+      last Recording.next_scan returned latest and latest == scan
+    }
   }
 
+  // A recording is run to its end or to --scans, with no scan skipped and no error passed over.
+  claim if succeeds and options.replay is not none {
+    has_ended = last Recording.next_scan returned none
+    Recording.next_scan.calls.size == Trial.feed.calls.size + (if has_ended { 1 } else { 0 })
+      and Trial.feed.calls.size <= (options.scans else Trial.feed.calls.size)
+      and (has_ended or Trial.feed.calls.size == options.scans)
+  }
+
+  claim if succeeds {
+    Recording.open never failed and Recording.next_scan never failed
+  }
+
+  limit = if options.replay is none { options.scans else default_scans } else { options.scans }
+  var source = Source.open(options), report = Report.new(), done = 0
+  var trial = Trial.new(View { center: Cell { x: 0, y: 0 }, side: options.size }, options.patched)
+  while done != limit {
+    invariant (source is :simulated(_)) == (options.replay is none)
+    invariant Trial.feed.calls.size == done and done <= (limit else done)
+    invariant if options.replay is not none { Recording.next_scan.calls.size == done }
+    invariant (report.verdict() == :agree) == were_always_the_same()
+
+    scan = source.next_scan() else break
+    maps = trial.feed(scan)
+    for paragraph in report.add(maps) { Console.print("{paragraph}\n") }
+    done += 1
+  }
+
+  report
+}
+
+fn main() -> u8 {
+  // It only gives a verdict once all that it printed has been written.
+  claim if compare returned _ { (result != lost_output) == Stdout.flush returned :done }
+  claim before Console.print(_) { Stdout.flush never called }
+
+  // It runs the drive that was asked for, once, and exits with that drive's verdict.
+  claim compare.calls.size <= 1
+  claim after cli.read<Options>(_, _, _, _, _) returned _ { compare called }
+  claim before compare(options) {
+    any cli.read<Options>(_, _, _, _, _) returned asked { asked == options }
+  }
+
+  claim every compare(_) returned report {
+    result == lost_output
+      or result == match report.verdict() {
+        :agree => 0
+        :differ => 1
+        :block_a_route => 3
+      }
+  }
+
+  // A bad recording gets no summary and no verdict.
+  claim if compare failed _ { result == 2 and Report.summary never called }
+
+  options = cli.read<Options>("rolling-map") catch e { return cli.report(e) }
+  report = compare(options) catch e { return io.report(bad_recording, "rolling-map: {e}") }
   Console.print(report.summary())
 
   // The runtime would only report this if the exit code were 0.

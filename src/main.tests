@@ -1,7 +1,8 @@
 // These tests run the real main, with the real C code.
-import system { FakeEnv, FakeLog, FakeStdout }
+import system { FakeDisk, FakeEnv, FakeLog, FakeStdin, FakeStdout }
 
 with Env = FakeEnv.new(), Log = FakeLog.new(), Stdout, Console = FakeStdout.new()
+with Stdin = FakeStdin.new([]), Fs, Disk, FileInfo, FileControl = FakeDisk.new()
 
 test "the patched old module agrees with the new grid for a whole drive" {
   Env.arguments = [
@@ -398,4 +399,103 @@ test "the patched old module never strands the robot" {
   Env.arguments = ["--seed", "49", "--scans", "60", "--patched"]
   expect main() == 0
   expect Stdout.out == "The maps agreed in every cell, for 60 scans.\n"
+}
+
+// Runs main afresh, and returns its exit code.
+fn exit_code_of(arguments: Str) -> u8 {
+  Env.arguments = arguments.words().map(word => copy word)
+  Stdout.out = []
+  Log.lines = []
+  main()
+}
+
+fn write_file(name: Str, text: Str) { Fs.files[name] = copy text.bytes }
+
+fn was_logged(text: Str) -> Bool { Log.lines.any(line => line.contains(text)) }
+
+test "a recording is run in place of the simulation" {
+  write_file(
+    "post.txt",
+    "# A post, and a ray that grazes it.\r\nscan 0 0\r\n\thit  3 0  # the post\r\nmiss 2048 0\r\n\r\nscan 1 0\r\nmiss -2 -2\r\nscan 1 0",
+  )
+  expect exit_code_of("--replay post.txt --size 7") == 1
+  expect Stdout.out == """
+    Scan 1: the maps first differ, in 1 cell. The robot is at (0, 0).
+
+    old        new
+    +-------+  +-------+
+    |       |  |       |
+    |       |  |       |
+    |       |  |       |
+    |   @..X|  |   @..X|
+    |       |  |       |
+    |       |  |       |
+    |       |  |       |
+    +-------+  +-------+
+
+    @ robot   # obstacle   . free   (blank) unknown   * route through a passage
+    Where the evidence differs:   X obstacle   o free   ? unknown
+    x grows to the right, and y downward.
+
+            cell   old   new
+          (3, 0)    12    20
+
+    The maps differed after 3 of 3 scans, in up to 1 cell.
+    No difference would block a route.
+
+    """
+}
+
+test "a recording is run to its end, even past 200 scans" {
+  write_file("parked.txt", "scan 0 0\n".repeat(204) + "hit 1 0\nmiss 2 0\nmiss 2 0\nmiss 2 0\n")
+  expect exit_code_of("--replay parked.txt --patched") == 0
+  expect Stdout.out == "The maps agreed in every cell, for 204 scans.\n"
+}
+
+// The old module loses a hit beside the robot, which strands it.
+const stranding_scan = "scan 0 0\nhit 1 0\nmiss 2 0\nmiss 2 0\nmiss 2 0\n"
+
+test "--scans runs at most that many of a recording's scans" {
+  (limit, exit_code, scans) = each((1, 0, "1 scan"), (2, 3, "2 scans"), (3, 3, "2 scans"))
+  Stdin.input = concat(["scan 0 0\n", stranding_scan])
+  expect exit_code_of("--replay - --scans {limit}") == exit_code
+  expect Stdout.out.contains(if exit_code == 0 { "for {scans}." } else { "1 of {scans}," })
+}
+
+test "what follows the scans that are run is ignored, and isn't waited for" {
+  Stdin.input =
+    concat(["scan 0 0\nhit 1 0\n", each("scan 0 0\nthe battery died", "scan 1", "scan x\n")])
+  Stdin.stays_open = true
+  expect exit_code_of("--replay - --scans 1") == 0
+  expect Stdout.out == "The maps agreed in every cell, for 1 scan.\n"
+}
+
+test "a bad line is named, and there's no summary, whatever the earlier scans showed" {
+  write_file("bad.txt", stranding_scan + "scan 0 0\nthe battery died\nscan 0 0\n")
+  expect exit_code_of("--replay bad.txt {each("", "--scans 2", "--patched")}") == 2
+  expect was_logged("line 7: expected scan, hit or miss")
+  expect not Stdout.out.contains("The maps")
+}
+
+test "a recording that's unreadable or has no scans is refused" {
+  write_file("empty.txt", "# Nothing yet.\n")
+  (name, message) = each(("absent.txt", "absent.txt"), ("empty.txt", "no scans"), ("-", "no scans"))
+  expect exit_code_of("--replay {name}") == 2 and Stdout.out == "" and was_logged(message)
+}
+
+test "--seed is refused with --replay, even if it's the default" {
+  write_file("drive.txt", "scan 0 0\n")
+  expect exit_code_of("--replay drive.txt --seed {each(1, 2)}") == 2 and Stdout.out == ""
+  expect was_logged("--seed can't be given with --replay")
+}
+
+test "the robot can jump between the corners of the world" {
+  for (x, y) in [(1, 1), (-1, -1), (1, -1), (-1, 1), (1, 1)] {
+    (far_x, far_y) = (900_000_000 * x, 900_000_000 * y)
+    Stdin.input.extend("scan {far_x} {far_y}\nhit {far_x - x} {far_y}\n")
+    Stdin.input.extend("miss {far_x - 2048 * x} {far_y}\n".repeat(3))
+  }
+
+  expect exit_code_of("--replay - --size {each(3, 8, 37)}") == 3
+  expect Stdout.out.ends_with("Only one map had room for the robot after 5 scans.\n")
 }

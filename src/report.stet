@@ -6,7 +6,7 @@ import ./maps { Maps, Version }
 import ./passages { Passage, may_be_flagged, must_be_flagged }
 import ./stranding { only_map_with_room, strands_robot }
 
-// 2 is for a mistake in the command line.
+// 2 is for a mistake in the command line or in a recording.
 pub table Verdict | exit_code: u8 {
   agree           | 0
   differ          | 1
