@@ -1,11 +1,11 @@
-// rolling-map [--seed N | --replay FILE] [--scans N] [--size CELLS] [--patched]
+// rolling-map [--seed N | --replay FILE] [--scans N] [--size CELLS] [--patched] [--save FILE]
 import cli
 import io
 import ./drive { Drive }
 import ./geometry { Cell, Side, View }
 import ./passages { may_be_flagged, must_be_flagged }
-import ./recording { Recording }
-import ./report { Report }
+import ./recording { BadRecording, Recording }
+import ./report { Report, Verdict }
 import ./routes { has_room }
 import ./scan { Scan }
 import ./trial { Trial }
@@ -18,10 +18,15 @@ data Options {
   scans: ScanCount?,        // how long to drive (default: 200, or the whole recording)
   size: Side = 37,          // the map's width and height
   patched: Bool,            // stop the old module's rays from clearing what the same scan hits
+  save: cli.File?,          // also write the scans that were run, as a recording
 } where seed is none or replay is none, "--seed can't be given with --replay"
 
 Options is cli.Cli {
-  seed as "--seed N", replay as "--replay FILE", scans as "--scans N", size as "--size CELLS"
+  seed as "--seed N",
+  replay as "--replay FILE",
+  scans as "--scans N",
+  size as "--size CELLS",
+  save as "--save FILE"
 }
 
 type ScanCount = Int where it >= 1
@@ -31,7 +36,7 @@ const default_scans = 200
 
 const bad_recording: u8 = 2
 
-// This is the exit code that the runtime gives for lost output.
+// This is the exit code that the runtime gives for lost output. A failed save gets it too.
 const lost_output: u8 = 101
 
 spec fn were_always_the_same() -> Bool {
@@ -52,6 +57,8 @@ spec fn one_stranded_the_robot() -> Bool {
   }
 }
 
+spec fn found_bad_recording() -> Bool { Recording.open failed _ or Recording.next_scan failed _ }
+
 // Where the scans come from.
 type Source = simulated(Drive) | replayed(Recording)
 
@@ -69,8 +76,8 @@ fn Source.next_scan(edit self) -> Scan? {
   }
 }
 
-// Runs the drive, and prints all of its report but the summary.
-fn compare(options: Options) -> Report {
+// Runs the drive, and prints all of its report but the summary. `keep` gets each scan that's run.
+fn compare<E>(options: Options, keep: fn(Scan) fails E) -> Report {
   // The verdict tells the truth about the maps after every scan.
   claim if succeeds {
     (result.verdict() == :agree) == were_always_the_same()
@@ -103,9 +110,7 @@ fn compare(options: Options) -> Report {
       and (has_ended or Trial.feed.calls.size == options.scans)
   }
 
-  claim if succeeds {
-    Recording.open never failed and Recording.next_scan never failed
-  }
+  claim if succeeds { not found_bad_recording() }
 
   limit = if options.replay is none { options.scans else default_scans } else { options.scans }
   var source = Source.open(options), report = Report.new(), done = 0
@@ -119,25 +124,55 @@ fn compare(options: Options) -> Report {
     scan = source.next_scan() else break
     maps = trial.feed(scan)
     for paragraph in report.add(maps) { Console.print("{paragraph}\n") }
+    keep(scan)
     done += 1
   }
 
   report
 }
 
+// The file is only replaced once the whole drive has been run and written.
+fn compare_and_save(options: Options, path: Path) -> Report {
+  claim if succeeds { not found_bad_recording() }
+
+  var report = Report.new()
+  io.save_with(path, add => {
+    report = compare(options, scan => add(recording.text_of(scan)))
+  })
+
+  report
+}
+
+// Does all that the options ask for, and prints the whole report.
+fn run(options: Options) -> Verdict {
+  report = match options.save {
+    some(file) => compare_and_save(options, file.path())
+    none => compare(options, _ => {})
+  }
+
+  Console.print(report.summary())
+  report.verdict()
+}
+
 fn main() -> u8 {
-  // It only gives a verdict once all that it printed has been written.
-  claim if compare returned _ { (result != lost_output) == Stdout.flush returned :done }
+  // It only gives a verdict once all that it printed or saved has been written.
+  claim if Trial.feed called and not found_bad_recording() {
+    (result != lost_output) == (Stdout.flush returned :done and io.save_with never failed)
+  }
+
   claim before Console.print(_) { Stdout.flush never called }
 
   // It runs the drive that was asked for, once, and exits with that drive's verdict.
   claim compare.calls.size <= 1
-  claim after cli.read<Options>(_, _, _, _, _) returned _ { compare called }
-  claim before compare(options) {
+  claim after cli.read<Options>(_, _, _, _, _) returned _ {
+    compare called or io.save_with failed _
+  }
+
+  claim before compare(options, _) {
     any cli.read<Options>(_, _, _, _, _) returned asked { asked == options }
   }
 
-  claim every compare(_) returned report {
+  claim every compare(_, _) returned report {
     result == lost_output
       or result == match report.verdict() {
         :agree => 0
@@ -147,16 +182,21 @@ fn main() -> u8 {
   }
 
   // A bad recording gets no summary and no verdict.
-  claim if compare failed _ { result == 2 and Report.summary never called }
+  claim before Report.summary(_) { not found_bad_recording() }
+  claim if found_bad_recording() { result == 2 }
 
   options = cli.read<Options>("rolling-map") catch e { return cli.report(e) }
-  report = compare(options) catch e { return io.report(bad_recording, "rolling-map: {e}") }
-  Console.print(report.summary())
+  verdict = run(options) catch e {
+    return match e {
+      BadRecording(problem) => io.report(bad_recording, "rolling-map: {problem}")
+      io.Error(error) => io.report(lost_output, "rolling-map: can't save the recording: {error}")
+    }
+  }
 
   // The runtime would only report this if the exit code were 0.
   if Stdout.flush() is :failed(reason) {
     return io.report(lost_output, "rolling-map: output was lost: {reason}")
   }
 
-  report.verdict().exit_code
+  verdict.exit_code
 }

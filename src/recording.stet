@@ -32,6 +32,16 @@ BadRecording is Shown {
 
 type Keyword = scan | hit | miss
 
+// The scan's lines, as they're saved.
+pub fn text_of(scan: Scan) -> Text {
+  var text = "scan {scan.robot.x} {scan.robot.y}\n"
+  for ray in scan.rays {
+    text.add("{if ray.is_hit { "hit" } else { "miss" }} {ray.end.x} {ray.end.y}\n")
+  }
+
+  text
+}
+
 // It reads a byte at a time, and never holds a line, since a line can be of any length. Between
 // scans, it has read the word that starts the next one, and nothing more of it.
 pub unique type Recording { input: io.Reader, line_number: Int = 1, has_ended: Bool = false }
@@ -104,8 +114,7 @@ fn Recording.read_number(edit self) -> Coordinate {
   if is_negative { -magnitude } else { magnitude }
 }
 
-// Skips spaces, tabs and any comment. Returns the first byte of the line's next word, if it has
-// one.
+// Skips spaces, tabs and any comment. Returns the first byte of any further word on the line.
 fn Recording.skip_to_word(edit self) -> u8? {
   var is_in_comment = false
   while @peek() is some(byte) and byte != '\n' {

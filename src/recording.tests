@@ -105,6 +105,24 @@ test "standard input reads the same wherever it's split" {
   expect read_all(none) == [Scan { robot: cell(0, 1), rays: [hit(-13, 1)] }]
 }
 
+type Number = Int where -900_000_000 <= it <= 900_000_000
+type Offset = Int where -2048 <= it <= 2048
+
+test "any scan that's within the limits reads back as it was written" (
+  x: Number,
+  y: Number,
+  rays: List<(Offset, Offset, Bool)>,
+) {
+  scan = Scan {
+    robot: cell(x, y),
+    rays: rays
+      .map(((dx, dy, is_hit)) => Ray { end: cell(x + dx, y + dy), is_hit })
+      .filter(ray => max(ray.end.x.abs(), ray.end.y.abs()) <= 900_000_000),
+  }
+
+  expect scans_in(text_of(scan) + text_of(scan)) == [scan, scan]
+}
+
 // The slow model splits the whole text into lines and words. It gives no scans for a bad recording,
 // and the number of the line that's wrong, if one is.
 fn slow_read(text: [u8]) -> (List<Scan>, Int?) {
