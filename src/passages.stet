@@ -31,6 +31,34 @@ pub spec fn Passage.is_real(self, open: Snapshot, closed: Snapshot) -> Bool {
     and is_shortest(@way_round, closed, @route[0], @route[@route.size - 1])
 }
 
+// A passage lasts for many scans, and its edges shift. But a gap can also grow along a wall to
+// another place, so it isn't enough that the gaps overlap.
+pub fn Passage.is_same_as(self, other: Passage) -> Bool {
+  claim result == are_the_same(self, other)
+
+  @open_on == other.open_on
+    and @gap.any(cell => other.gap.has(cell))
+    and ground_covered(@route).has_any(ground_covered(other.route))
+}
+
+// They're open on the same map, their gaps overlap, and the robot covers some of the same ground on
+// both routes.
+pub spec fn are_the_same(one: Passage, other: Passage) -> Bool {
+  one.open_on == other.open_on
+    and (any cell in one.gap { other.gap.has(cell) })
+    and any cell: Cell { goes_over(one.route, cell) and goes_over(other.route, cell) }
+}
+
+spec fn goes_over(route: [Cell], cell: Cell) -> Bool {
+  any center in route { routes.covers(center, cell) }
+}
+
+fn ground_covered(route: [Cell]) -> Set<Cell> {
+  claim every cell: Cell { result.has(cell) == goes_over(route, cell) }
+
+  Set.of(route.flat_map(cell => footprint(cell)))
+}
+
 // Each blocked crossing is in the gap of a passage, whose route is no longer than it.
 spec fn miss_no_crossing(
   passages: [Passage],

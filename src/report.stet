@@ -1,7 +1,6 @@
 // Decides what to say about each scan of a drive, and about the whole of it.
 import ./drawing
-import ./floor_plan { footprint }
-import ./geometry { Cell, View }
+import ./geometry { View }
 import ./maps { Maps, Version }
 import ./passages { Passage, may_be_flagged, must_be_flagged }
 import ./stranding { only_map_with_room, strands_robot }
@@ -95,7 +94,7 @@ fn Report.forget_outside(edit self, view: View) {
 fn Report.add_passages(edit self, maps: Maps, found: [Passage]) -> List<Text> {
   var paragraphs = List<Text>()
   for passage in found {
-    if @drawn_in_view.any(earlier => is_repeat(passage, earlier)) { continue }
+    if @drawn_in_view.any(earlier => passage.is_same_as(earlier)) { continue }
     @drawn_in_view.push(passage)
     @passages_drawn += 1
     paragraphs.append(["Scan {@scans}: {describe(passage)}", drawing.close_up(maps, passage)])
@@ -103,16 +102,6 @@ fn Report.add_passages(edit self, maps: Maps, found: [Passage]) -> List<Text> {
 
   paragraphs
 }
-
-// A passage lasts for many scans, and its edges shift. But a gap can also grow along a wall to a
-// place that hasn't been shown, so it isn't enough that the gaps overlap.
-fn is_repeat(passage: Passage, earlier: Passage) -> Bool {
-  passage.open_on == earlier.open_on
-    and passage.gap.any(cell => earlier.gap.has(cell))
-    and ground_covered(passage.route).has_any(ground_covered(earlier.route))
-}
-
-fn ground_covered(route: [Cell]) -> Set<Cell> { Set.of(route.flat_map(cell => footprint(cell))) }
 
 fn describe(passage: Passage) -> Text {
   steps = passage.route.size - 1

@@ -1,6 +1,6 @@
 import random
 import ./drive { Drive }
-import ./geometry { View }
+import ./geometry { Cell, View }
 import ./sketches { sketch }
 import ./slow_routes { room_on }
 import ./snapshot { Snapshot }
