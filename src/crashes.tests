@@ -3,11 +3,12 @@
 import server/scenarios { check_all_or_nothing }
 import ./main
 
+const drive =
+  "scan 5 5\nscan 0 0 # This strands the robot.\nhit 0 0\nmiss 0 0\nmiss 0 0\nmiss 0 0\n"
+
 test "whatever fails, the file has its old scans or its new ones" with scenarios {
-  scenarios.run(
-    main.main,
-    autostart: false,
-    files: [("a", "scan 0 0 # one\nscan 1 0 # two\n")],
-    () => { check_all_or_nothing("--replay a --scans 1 --save a") },
-  )
+  options = each("--scans 1", "--cut")
+  scenarios.run(main.main, autostart: false, files: [("a", drive)], () => {
+    check_all_or_nothing("--replay a --size 3 --save a {options}")
+  })
 }

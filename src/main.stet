@@ -1,8 +1,11 @@
-// rolling-map [--seed N | --replay FILE] [--scans N] [--size CELLS] [--patched] [--save FILE]
+// rolling-map [--seed N | --replay FILE] [--scans N] [--size CELLS] [--patched]
+//             [--save FILE [--cut]]
 import cli
 import io
+import ./cut { Cut, Ending }
 import ./drive { Drive }
 import ./geometry { Cell, Side, View }
+import ./maps { Maps }
 import ./passages { may_be_flagged, must_be_flagged }
 import ./recording { BadRecording, Recording }
 import ./report { Report, Verdict }
@@ -19,7 +22,10 @@ data Options {
   size: Side = 37,          // the map's width and height
   patched: Bool,            // stop the old module's rays from clearing what the same scan hits
   save: cli.File?,          // also write the scans that were run, as a recording
-} where seed is none or replay is none, "--seed can't be given with --replay"
+  cut: Bool,                // save just the fewest final scans that show what the last one shows
+}
+  where seed is none or replay is none, "--seed can't be given with --replay",
+    save is not none or not cut, "--cut needs --save"
 
 Options is cli.Cli {
   seed as "--seed N",
@@ -76,8 +82,9 @@ fn Source.next_scan(edit self) -> Scan? {
   }
 }
 
-// Runs the drive, and prints all of its report but the summary. `keep` gets each scan that's run.
-fn compare<E>(options: Options, keep: fn(Scan) fails E) -> Report {
+// Runs the drive, and prints all of its report but the summary. `keep` gets each scan that's run,
+// with the maps after it.
+fn compare<E>(options: Options, keep: fn(Scan, Maps) fails E) -> Report {
   // The verdict tells the truth about the maps after every scan.
   claim if succeeds {
     (result.verdict() == :agree) == were_always_the_same()
@@ -124,7 +131,7 @@ fn compare<E>(options: Options, keep: fn(Scan) fails E) -> Report {
     scan = source.next_scan() else break
     maps = trial.feed(scan)
     for paragraph in report.add(maps) { Console.print("{paragraph}\n") }
-    keep(scan)
+    keep(scan, maps)
     done += 1
   }
 
@@ -137,20 +144,35 @@ fn compare_and_save(options: Options, path: Path) -> Report {
 
   var report = Report.new()
   io.save_with(path, add => {
-    report = compare(options, scan => add(recording.text_of(scan)))
+    report = compare(options, (scan, _) => add(recording.text_of(scan)))
   })
 
   report
 }
 
+// The file is left alone unless there's a cut.
+fn save_cut(cut: Cut, path: Path) {
+  if cut is :found(_, scans) {
+    io.save_with(path, add => for scan in scans { add(recording.text_of(scan)) })
+  }
+}
+
 // Does all that the options ask for, and prints the whole report.
 fn run(options: Options) -> Verdict {
+  var ending = Ending.new()
   report = match options.save {
+    some(_) if options.cut => compare(options, (scan, maps) => ending.add(scan, maps))
     some(file) => compare_and_save(options, file.path())
-    none => compare(options, _ => {})
+    none => compare(options, (_, _) => {})
   }
 
   Console.print(report.summary())
+  if options.cut and options.save is some(file) {
+    cut = ending.cut(options.patched)
+    save_cut(cut, file.path())
+    Console.print(cut.describe())
+  }
+
   report.verdict()
 }
 
