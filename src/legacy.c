@@ -10,19 +10,30 @@ static og_cell to_og_cell(Cell cell) { return (og_cell){(int)cell.x, (int)cell.y
 
 static og_ray to_og_ray(Ray ray) { return (og_ray){to_og_cell(ray.end), ray.is_hit}; }
 
-static void add_to_trace(void *context, og_cell visited, int is_hit) {
-  Trace *trace = context;
-  CellList *cells = is_hit ? &trace->hits : &trace->passes;
-  Cell cell = {visited.x, visited.y};
-  stet_push(cells, cell);
+typedef struct {
+  Trace trace;
+  View view;
+} tracing;
+
+static int is_in_view(View view, Cell cell) {
+  long long column = cell.x - view.center.x + view.side / 2;
+  long long row = cell.y - view.center.y + view.side / 2;
+  return column >= 0 && column < view.side && row >= 0 && row < view.side;
 }
 
-static Trace legacy_trace(Scan scan) {
-  Trace trace = {0};
+static void add_to_trace(void *context, og_cell visited, int is_hit) {
+  tracing *state = context;
+  CellList *cells = is_hit ? &state->trace.hits : &state->trace.passes;
+  Cell cell = {visited.x, visited.y};
+  if (is_hit || is_in_view(state->view, cell)) stet_push(cells, cell);
+}
+
+static Trace legacy_trace(Scan scan, View view) {
+  tracing state = {.view = view};
   for (size_t i = 0; i < scan.rays.size; i++) {
-    og_trace_ray(to_og_cell(scan.robot), to_og_ray(scan.rays.data[i]), add_to_trace, &trace);
+    og_trace_ray(to_og_cell(scan.robot), to_og_ray(scan.rays.data[i]), add_to_trace, &state);
   }
-  return trace;
+  return state.trace;
 }
 
 // An OldGrid handle is a pointer to an og_grid.

@@ -6,8 +6,9 @@ import ./snapshot { Snapshot }
 pub foreign type OldGrid
 
 pub port Legacy {
-  // Ray tracing is the part of the old module that's kept.
-  trace(scan: Scan) readonly -> Trace
+  // Ray tracing is the part of the old module that's kept. Passes that are out of view are left
+  // out, since a scan's long rays can have 20 million.
+  trace(scan: Scan, view: View) readonly -> Trace
     guarded claim result.hits == scan.hit_cells()
 
   // These are the parts that Grid replaces. They only run to be compared with it.

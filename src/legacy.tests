@@ -8,8 +8,11 @@ fn cell(x: Int, y: Int) -> Cell { Cell { x, y } }
 fn hit(x: Int, y: Int) -> Ray { Ray { end: cell(x, y), is_hit: true } }
 fn miss(x: Int, y: Int) -> Ray { Ray { end: cell(x, y), is_hit: false } }
 
+// These tests' rays are short, so none of them leaves this view.
+fn whole_trace(scan: Scan) -> Trace { Legacy.trace(scan, View { center: scan.robot, side: 4096 }) }
+
 test "a ray passes through every cell but the one that it hits" {
-  expect Legacy.trace(Scan { robot: cell(0, 0), rays: [hit(3, -1), miss(0, 1), hit(0, 0)] })
+  expect whole_trace(Scan { robot: cell(0, 0), rays: [hit(3, -1), miss(0, 1), hit(0, 0)] })
     == Trace {
       hits: [cell(3, -1), cell(0, 0)],
       passes: [cell(0, 0), cell(1, 0), cell(2, -1), cell(0, 0), cell(0, 1)],
@@ -17,7 +20,15 @@ test "a ray passes through every cell but the one that it hits" {
 }
 
 test "a scan with no rays touches nothing" {
-  expect Legacy.trace(Scan { robot: cell(4, 4), rays: [] }) == Trace { hits: [], passes: [] }
+  expect whole_trace(Scan { robot: cell(4, 4), rays: [] }) == Trace { hits: [], passes: [] }
+}
+
+test "a trace leaves out just the passes that are out of view" {
+  view = View { center: cell(each(-3, 0), each(0, 2)), side: each(1, 4, 5) }
+  scan = Scan { robot: cell(0, 0), rays: [hit(9, 0), miss(-9, 1), miss(1, 9), hit(-2, -9)] }
+  whole = whole_trace(scan)
+  expect Legacy.trace(scan, view)
+    == Trace { ..whole, passes: whole.passes.filter(passed => view.has(passed)) }
 }
 
 test "a ray has no gaps, and stays within half a cell of the true line" {
@@ -26,7 +37,7 @@ test "a ray has no gaps, and stays within half a cell of the true line" {
   for dy in -20..=20 {
     for dx in -20..=20 {
       end = miss(robot.x + dx, robot.y + dy)
-      cells = Legacy.trace(Scan { robot, rays: [end] }).passes
+      cells = whole_trace(Scan { robot, rays: [end] }).passes
       length = max(dx.abs(), dy.abs())
       expect cells.size == length + 1
       for step, passed in cells {
@@ -44,7 +55,7 @@ test "the old module lets a ray clear a cell that another has just hit, and the 
   scan = Scan { robot: cell(0, 0), rays: [hit(2, 0), miss(3, 0), miss(4, 0), miss(5, 0)] }
   var old_grid = OldGrid.new(view), grid = Grid.new(view)
   old_grid.add_scan(scan)
-  grid.record(Legacy.trace(scan))
+  grid.record(Legacy.trace(scan, grid.view))
   expect old_grid.snapshot().at(cell(2, 0)) == -4
   expect grid.snapshot().at(cell(2, 0)) == 20
 }
@@ -127,10 +138,10 @@ test "each module agrees with a plain map after every step" (side: SmallSide, st
 
         old_grid.add_scan(scan)
         patched.add_scan_patched(scan)
-        grid.record(Legacy.trace(scan))
+        grid.record(Legacy.trace(scan, grid.view))
         hit_cells = scan.rays.filter(ray => ray.is_hit).map(ray => ray.end)
         for ray in scan.rays {
-          trace = Legacy.trace(Scan { robot: scan.robot, rays: [ray] })
+          trace = whole_trace(Scan { robot: scan.robot, rays: [ray] })
           old_model.add(trace, protected: [])
           model.add(trace, protected: hit_cells)
         }
@@ -160,7 +171,7 @@ test "the patched module agrees with the new grid on large maps, after long scro
     })
 
     patched.add_scan_patched(Scan { robot, rays })
-    grid.record(Legacy.trace(Scan { robot, rays }))
+    grid.record(Legacy.trace(Scan { robot, rays }, grid.view))
     patched.fade()
     grid.fade()
     expect patched.snapshot() == grid.snapshot()

@@ -25,8 +25,8 @@ pub fn Trial.feed(edit self, scan: Scan) -> Maps {
 
   // A cell starts from the evidence that it had, or from unknown if it has just scrolled into view.
   // It fades once. Then it gets all of its hits, and only if it has none, the rays that passed.
-  claim any Legacy.trace(traced) returned trace {
-    traced == scan and every cell: Cell {
+  claim any Legacy.trace(traced, view) returned trace {
+    traced == scan and view == result.new_map.view and every cell: Cell {
       if result.new_map.at(cell) is some(after) {
         start = faded((old @grid).at(cell) else 0)
         hits = scan.hit_cells().count_of(cell)
@@ -64,7 +64,7 @@ pub fn Trial.feed(edit self, scan: Scan) -> Maps {
 
   @grid.scroll_to(scan.robot)
   @grid.fade()
-  @grid.record(Legacy.trace(scan))
+  @grid.record(Legacy.trace(scan, @grid.view))
 
   Maps { old_map: @old_grid.snapshot(), new_map: @grid.snapshot() }
 }
