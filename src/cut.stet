@@ -70,6 +70,6 @@ fn fewest_scans(scans: [Scan], wanted: Blockages, side: Side, is_patched: Bool) 
 // Runs the scans alone, from unknown maps, and returns what the last of them shows.
 fn replay(scans: [Scan], side: Side, is_patched: Bool) -> Blockages {
   var trial = Trial.new(View { center: scans[0].robot, side }, is_patched)
-  for scan in scans[..scans.size - 1] { _ = trial.feed(scan) }
+  for scan in scans[..scans.size - 1] { trial.advance(scan) }
   Blockages.on(trial.feed(scans[scans.size - 1]))
 }

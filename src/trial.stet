@@ -16,7 +16,7 @@ pub fn Trial.new(view: View, is_patched: Bool) -> Trial {
   Trial { old_grid: OldGrid.new(view), grid: Grid.new(view), is_patched }
 }
 
-// Fading comes before the scan's evidence, so that what's just been seen is at full strength.
+// Runs a scan, and returns the maps after it.
 pub fn Trial.feed(edit self, scan: Scan) -> Maps {
   // The new map follows the robot, and it's what the next scan starts from.
   claim result.new_map.view == View { center: scan.robot, side: old @grid.view.side }
@@ -58,6 +58,13 @@ pub fn Trial.feed(edit self, scan: Scan) -> Maps {
   claim before OldGrid.snapshot(_) { OldGrid.add_scan called or OldGrid.add_scan_patched called }
   claim any OldGrid.snapshot(_) returned map { map == result.old_map }
 
+  @advance(scan)
+  Maps { old_map: @old_grid.snapshot(), new_map: @grid.snapshot() }
+}
+
+// Runs a scan without copying the maps, which takes a while on large ones. Fading comes
+// before the scan's evidence, so that what's just been seen is at full strength.
+pub fn Trial.advance(edit self, scan: Scan) {
   @old_grid.scroll_to(scan.robot)
   @old_grid.fade()
   if @is_patched { @old_grid.add_scan_patched(scan) } else { @old_grid.add_scan(scan) }
@@ -65,6 +72,4 @@ pub fn Trial.feed(edit self, scan: Scan) -> Maps {
   @grid.scroll_to(scan.robot)
   @grid.fade()
   @grid.record(Legacy.trace(scan, @grid.view))
-
-  Maps { old_map: @old_grid.snapshot(), new_map: @grid.snapshot() }
 }
