@@ -1,9 +1,9 @@
 // Cuts a drive down to the fewest final scans that show what its last scan shows.
 import ./geometry { Side, View }
 import ./maps { Maps, Version }
-import ./passages { Passage }
+import ./passages { Passage, are_the_same }
 import ./scan { Scan }
-import ./stranding { only_map_with_room }
+import ./stranding { only_map_with_room, strands_robot }
 import ./trial { Trial }
 
 const max_scans = 100
@@ -37,6 +37,30 @@ pub fn Ending.add(edit self, scan: Scan, maps: Maps) {
 }
 
 pub fn Ending.cut(self, is_patched: Bool) -> Cut {
+  // Each try is judged against the drive's last scan, with its size and patch.
+  claim before fewest_scans(scans, wanted, side, patched) {
+    @maps is some(maps)
+      and wanted == Blockages.on(maps)
+      and side == maps.view().side
+      and scans == @scans
+      and patched == is_patched
+  }
+
+  // There's nothing to cut exactly when the last scan blocks no route.
+  claim if @maps is some(maps) {
+    (result is :nothing_blocked) == (not strands_robot(maps) and passages.find(maps).is_empty())
+  }
+
+  // Otherwise the cut is the fewest final scans, whole and in order.
+  claim match result {
+    :found(first_number, scans) => last fewest_scans returned count
+      and count == scans.size
+      and scans == @scans.last_items(scans.size)
+      and first_number + scans.size - 1 == @last_number
+    :not_enough => last fewest_scans returned none
+    :nothing_blocked => true
+  }
+
   maps = @maps else panic("a drive has at least one scan")
   wanted = Blockages.on(maps)
   if wanted.room_only_on is none and wanted.passages.is_empty() { return :nothing_blocked }
@@ -49,18 +73,51 @@ pub fn Ending.cut(self, is_patched: Bool) -> Cut {
 data Blockages { room_only_on: Version?, passages: List<Passage> }
 
 fn Blockages.on(maps: Maps) -> Blockages {
+  claim result.room_only_on == only_map_with_room(maps) and result.passages == passages.find(maps)
+
   Blockages { room_only_on: only_map_with_room(maps), passages: passages.find(maps) }
 }
 
-// These may include more besides.
+// If the robot was stranded, it is on the same map, and each passage is there again. There may be
+// more besides.
+spec fn shows(found: Blockages, wanted: Blockages) -> Bool {
+  (if wanted.room_only_on is some(version) { found.room_only_on == version })
+    and every passage in wanted.passages {
+      any again in found.passages { are_the_same(again, passage) }
+    }
+}
+
 fn Blockages.include(self, wanted: Blockages) -> Bool {
+  claim result == shows(self, wanted)
+
   (wanted.room_only_on is none or @room_only_on == wanted.room_only_on)
     and wanted.passages.all(passage => @passages.any(found => found.is_same_as(passage)))
 }
 
 // One more scan can move a passage as well as bring it about, so every count is tried in turn.
 fn fewest_scans(scans: [Scan], wanted: Blockages, side: Side, is_patched: Bool) -> Int? {
+  // It replays the last scan, then the last two, and so on.
+  claim before replay(tried, tried_side, patched) {
+    tried.size == replay.calls.size + 1
+      and tried == scans.last_items(tried.size)
+      and tried_side == side
+      and patched == is_patched
+  }
+
+  // The count that it gives shows what's wanted, and no smaller one does. If it gives none, none
+  // does.
+  claim replay.calls.size == (result else scans.size)
+  claim every replay(tried, _, _) returned found { shows(found, wanted) == (result == tried.size) }
+  claim if result is some(count) {
+    1 <= count <= scans.size and last replay returned found and shows(found, wanted)
+  }
+
   for count in 1..=scans.size {
+    invariant replay.calls.size == count - 1
+    invariant every replay(tried, _, _) returned found {
+      tried.size < count and not shows(found, wanted)
+    }
+
     if replay(scans.last_items(count), side, is_patched).include(wanted) { return count }
   }
 
@@ -69,6 +126,13 @@ fn fewest_scans(scans: [Scan], wanted: Blockages, side: Side, is_patched: Bool) 
 
 // Runs the scans alone, from unknown maps, and returns what the last of them shows.
 fn replay(scans: [Scan], side: Side, is_patched: Bool) -> Blockages {
+  claim Trial.new.calls.size == 1 and Trial.feed.calls.size == 1
+  claim before Trial.new(view, patched) { view.side == side and patched == is_patched }
+  claim Trial.advance.calls.size == scans.size
+  claim before Trial.advance(_, scan) { scans.get(Trial.advance.calls.size) == scan }
+  claim before Trial.feed(_, _) { Trial.advance.calls.size == scans.size - 1 }
+  claim last Trial.feed returned maps and result == Blockages.on(maps)
+
   var trial = Trial.new(View { center: scans[0].robot, side }, is_patched)
   for scan in scans[..scans.size - 1] { trial.advance(scan) }
   Blockages.on(trial.feed(scans[scans.size - 1]))

@@ -117,7 +117,7 @@ fn compare<E>(options: Options, keep: fn(Scan, Maps) fails E) -> Report {
       and (has_ended or Trial.feed.calls.size == options.scans)
   }
 
-  claim if succeeds { not found_bad_recording() }
+  claim not found_bad_recording() or fails BadRecording
 
   limit = if options.replay is none { options.scans else default_scans } else { options.scans }
   var source = Source.open(options), report = Report.new(), done = 0
@@ -140,7 +140,7 @@ fn compare<E>(options: Options, keep: fn(Scan, Maps) fails E) -> Report {
 
 // The file is only replaced once the whole drive has been run and written.
 fn compare_and_save(options: Options, path: Path) -> Report {
-  claim if succeeds { not found_bad_recording() }
+  claim not found_bad_recording() or fails BadRecording
 
   var report = Report.new()
   io.save_with(path, add => {
@@ -159,6 +159,13 @@ fn save_cut(cut: Cut, path: Path) {
 
 // Does all that the options ask for, and prints the whole report.
 fn run(options: Options) -> Verdict {
+  // A bad recording gets no summary, and no cut is saved from it.
+  claim not found_bad_recording() or fails BadRecording
+  claim before Report.summary(_) { not found_bad_recording() }
+  claim before save_cut(cut, _) {
+    not found_bad_recording() and last Ending.cut(_, options.patched) returned made and made == cut
+  }
+
   var ending = Ending.new()
   report = match options.save {
     some(_) if options.cut => compare(options, (scan, maps) => ending.add(scan, maps))
@@ -203,8 +210,7 @@ fn main() -> u8 {
       }
   }
 
-  // A bad recording gets no summary and no verdict.
-  claim before Report.summary(_) { not found_bad_recording() }
+  // A bad recording gets no verdict.
   claim if found_bad_recording() { result == 2 }
 
   options = cli.read<Options>("rolling-map") catch e { return cli.report(e) }
