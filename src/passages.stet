@@ -253,7 +253,7 @@ spec fn is_blocked_in(
     and leads(cells, cells[0], cells[cells.size - 1], cell => region.has(cell))
 }
 
-// For each two mouths, the shortest crossing of the region, if that's blocked.
+// For each mouth, the shortest crossing of the region to a later one that's blocked, if any is.
 fn blocked_crossings(mouths: [Cell], region: Set<Cell>, closed: FloorPlan) -> List<List<Cell>> {
   proved require every mouth in mouths { region.has(mouth) and closed.fits(mouth) }
   claim every route in result { is_blocked_in(region, route, mouths, mouths, closed) }
@@ -334,8 +334,10 @@ fn blocked_crossings_from(
       misses_no_route(through, crossing.cells, end, cell => region.has(cell))
     }
 
+    // A long gap has many mouths, and a route for each two of them would fill the memory.
+    if crossings.any(route => route.size - 1 <= through.steps_to[end]) { continue }
     if not gets_round(edit around, end, through.steps_to[end] + max_sidestep, closed) {
-      crossings.push(through.route_to(end))
+      crossings = [through.route_to(end)]
     }
   }
 

@@ -43,6 +43,14 @@ if [ "${#border}" != 8198 ]; then echo "the two maps aren't 4,096 cells wide"; e
 expect_exit 0 --size 4096 --scans 10 --patched
 expect_exit 0 --size 1
 
+# A long wall that only the old map has lost is one gap, with thousands of mouths.
+awk 'BEGIN {
+  print "scan 0 0"
+  for (x = -600; x <= 600; x++) for (i = 0; i < 4; i++) print (i ? "miss" : "hit"), x, 300
+}' > wall
+expect_exit 3 --replay wall --size 1201
+expect_text out '1 passage is drawn above.'
+
 # On a full disk, the drawings are lost, and it has to say so.
 if [ -c /dev/full ]; then
   code=0
