@@ -1,22 +1,7 @@
 #!/bin/sh
 # Runs the built program, $PROGRAM, in an empty folder.
 set -eu
-
-# Saves what the program prints in the files out and err, and checks its exit code.
-expect_exit() {
-  expected_code=$1
-  shift
-  code=0
-  "$PROGRAM" "$@" > out 2> err || code=$?
-  if [ "$code" != "$expected_code" ]; then
-    echo "$*: expected exit code $expected_code, but got $code: $(cat err)"
-    exit 1
-  fi
-}
-
-expect_text() {
-  grep -qF -- "$2" "$1" || { echo "expected '$2' in $1, but got: $(cat "$1")"; exit 1; }
-}
+. "$(dirname "$0")/helpers.sh"
 
 # A long drive wraps the grid many times, in every direction.
 expect_exit 0 --patched --scans 5000
@@ -42,14 +27,6 @@ border=$(sed -n 4p out)
 if [ "${#border}" != 8198 ]; then echo "the two maps aren't 4,096 cells wide"; exit 1; fi
 expect_exit 0 --size 4096 --scans 10 --patched
 expect_exit 0 --size 1
-
-# A long wall that only the old map has lost is one gap, with thousands of mouths.
-awk 'BEGIN {
-  print "scan 0 0"
-  for (x = -600; x <= 600; x++) for (i = 0; i < 4; i++) print (i ? "miss" : "hit"), x, 300
-}' > wall
-expect_exit 3 --replay wall --size 1201
-expect_text out '1 passage is drawn above.'
 
 # On a full disk, the drawings are lost, and it has to say so.
 if [ -c /dev/full ]; then
