@@ -53,3 +53,4 @@ breaks rule 2, unless it's patched.
 - A write that fails stops the drive, and there's no summary. A cut is written after the summary,
   and if that fails, no line about the cut follows.
 - `--save` needs a file that it can replace, so `-` is a wrong option, and a pipe is a failed write.
+- If the report's reader goes away, as after `| head`, the drive stops there, and nothing is saved.

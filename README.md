@@ -1,10 +1,10 @@
 # A Robot's Rolling Map
 
 A robot keeps a square map that slides along as it drives. This command tries a new wraparound grid
-against the lab's older C module. It shows both the same simulated drive, through rooms with railings
-and people who pace, and compares every cell after each scan. It draws the first maps that differ,
-any passage that only one of them leaves open, and the robot when only one has room for it. Both use
-the C module's ray tracing.
+against the lab's older C module. It shows both the same simulated drive, through rooms with
+railings and people who pace, or the same recording of a real one, and compares every cell after
+each scan. It draws the first maps that differ, any passage that only one of them leaves open, and
+the robot when only one has room for it. Both use the C module's ray tracing.
 
 ## Running it
 You need a C compiler to build it. Keep the folder `rolling-map.foreign` beside the program.
@@ -13,10 +13,12 @@ You need a C compiler to build it. Keep the folder `rolling-map.foreign` beside 
     tmp/rolling-map                                  # a drive of 200 scans, on a 37 by 37 map
     tmp/rolling-map --seed 7 --scans 1000 --size 25  # another building, and a smaller map
     tmp/rolling-map --patched                        # with the old module's flaw mended
+    tmp/rolling-map --replay lab.txt                 # a recording, in place of the simulation
+    tmp/rolling-map --scans 98 --cut --save cut.txt  # a small recording that shows scan 98
 
 It exits with 0 if the maps always agreed, 1 if they differed, and 3 if only one of them left a
-passage open or had room for the robot. It exits with 2 for a wrong option, and 101 if its output
-couldn't be written, as on a full disk.
+passage open or had room for the robot. It exits with 2 for a wrong option or a bad recording, and
+101 if its output or a saved file couldn't be written, as on a full disk.
 
 The old module writes each ray as it traces it, so one ray can clear what another has just hit. Here,
 in the first example, that has worn away the end of a wall:
@@ -46,6 +48,36 @@ obstacle is `X` and a free cell is `o`.
 
 With `--patched`, the old module protects its hits too, and the maps agree in every cell.
 
+## Recordings
+A recording is text. `scan X Y` starts a scan with the robot at that cell. Each `hit X Y` or
+`miss X Y` after it is a ray, which ends at that cell of the world.
+
+    scan 0 1
+    hit 3 1     # a post
+    miss -16 2
+
+Spaces or tabs separate the words, and lines end with LF or CR LF. Blank lines are skipped, as is
+everything from `#` to a line's end. A number is whole, and within 900,000,000 of zero. A scan has
+up to 10,000 rays, and each ends within 2,048 cells of the robot on each axis.
+
+`--replay FILE` runs every scan of a recording, or with `--scans N` at most the first N. `-` is
+standard input. It can't be given with `--seed`. Memory doesn't grow with the recording's length. A
+bad line is named by its number, and then there's no summary. A recording with no scans is bad too.
+
+`--save FILE` also writes the scans that were run, as a recording. FILE is only replaced once it's
+complete, and may be the one that's being replayed.
+
+With `--cut` too, it saves only the fewest final scans, up to 100, that show what the last scan
+shows. When they're replayed alone, with the same `--size` and `--patched`, a robot that was
+stranded is stranded on the same map, and each of the last scan's passages is there again. That is,
+one is open on the same map, with an overlapping gap, and the robot covers some of the same ground
+on both routes. The exit code is still the whole drive's, and one of these lines follows the
+summary:
+
+    The cut has 3 scans, from scan 96.
+    Nothing was saved: the last scan blocks no route.
+    Nothing was saved: the last 100 scans aren't enough.
+
 ## How the maps work
 A cell's evidence runs from -60 to 60. Above 0 it's an obstacle, below 0 it's free, and at 0 it's
 unknown. A hit discards any evidence that the cell is free and adds 20, a ray that passes through
@@ -69,6 +101,7 @@ then ends with the number of such scans. If neither map has room, that isn't fla
 | src/stranding.stet | Whether only one map has room for the robot |
 | src/routes.stet, route_lemmas.stet | What the claims mean by a route, and facts for their proofs |
 | src/report.stet, drawing.stet | What's printed |
+| src/recording.stet, cut.stet | Reading and writing recordings, and cutting a drive down |
 | src/drive.stet, building.stet, sensor.stet, shapes.stet | The simulation |
 
 ## What's proved
@@ -82,7 +115,8 @@ Of the new map, at every size, for a move of any length, and through each whole 
 - The copy of the grid that's compared and drawn holds the same evidence in the same places.
 - The old module is given the same scan, once, in the same order of scroll, fade and rays.
 
-Which cells a ray passes through is up to the C ray tracer, and that's only tested.
+Which cells a ray passes through is up to the C ray tracer, and that's only tested. So is leaving
+out those that are off the map.
 
 Of the comparison, for any two maps (`Maps.differences`, `passages.find` and `only_map_with_room`).
 Here "flagged" means that a passage or a stranded robot is found. Drawing it is only tested.
@@ -98,11 +132,21 @@ Here "flagged" means that a passage or a stranded robot is found. Drawing it is 
 - The robot is flagged as stranded exactly when just one map has room for it, and the map that's
   given is the one that has.
 
-Of the command, once it has read its options (`main`):
+Of a cut (`Ending`, in src/cut.stet), given each scan that was run and the maps after it:
+- There's nothing to cut exactly when the last scan has no passage and doesn't strand the robot.
+- Otherwise the cut is up to 100 of the final scans, whole and in order. Run alone from new maps,
+  with the same size and patch, they showed what the last scan did, and each smaller number of them
+  was run and didn't. It only says that they aren't enough once every number has been tried.
+
+Of the command, once it has read its options (`main`, `run` and `compare`):
 - It runs as many scans as were asked for, with that size, and patched only if asked. The seed is
-  passed to the simulation.
-- After its last line, it checks that all of its output was written. If it wasn't, it exits with
-  101, and otherwise the next two rules hold.
+  passed to the simulation. Each scan that's read from a recording is run, to its end or to
+  `--scans`. Only an error stops it sooner.
+- If the reader finds an error in a recording, there's no summary, no cut is saved, and it exits
+  with 2. Finding the errors is only tested, and so is leaving the file alone during a plain
+  `--save`.
+- Otherwise, once it has run a scan, it exits with 101 exactly when a save failed or some of its
+  output wasn't written. If it doesn't, the next two rules hold.
 - It exits with 0 exactly when the maps were the same after every scan, and otherwise with 1 or 3.
 - It exits with 3 if, after any scan, a route was cut off, a gap had to be flagged as above, or only
   one map had room for the robot where it stood. It only does so if one map really blocked a route
@@ -118,9 +162,18 @@ Of the command, once it has read its options (`main`):
   left out as repeats. On random walls and on drives, every passage is drawn, or goes over the same
   ground as one that was. On random maps, a slow model checks when a stranded robot is reported,
   the summary's counts of such scans, and that it then never says that no route would be blocked.
+- Reading and writing recordings. A slow model checks the reader on damaged ones, and generated
+  scans read back as they were written. Simulated drives are saved, and replay to the same report.
+- That the right scans reach the file, and that it's the old one or the new one after a bad
+  recording, a failed write, a kill or a power cut. A slow model checks cuts of random scans and of
+  drives.
 - The simulation, and reading the options, including the exit code for a wrong one.
 - Each answer from C is checked on every call: its evidence is in range, its map has the same size
   and center as the new one, and the ray tracer's hits are exactly the ends of the rays that hit. If
   not, the program stops.
 
 A scan takes about 0.3 ms at the default size, and about 0.1 s at the largest, 4,096 cells a side.
+A recording can ask for much more. 10,000 rays of full length take 0.2 s and 10 MB at the default
+size, and 3.5 s and 730 MB at the largest. Finding a cut of N scans runs N × (N + 1) / 2 scans, so
+5,050 at worst. That's about a second for scans like the simulation's, nearly two minutes on the
+largest map, and hours if the scans are the largest too.
