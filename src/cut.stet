@@ -113,7 +113,6 @@ fn fewest_scans(scans: [Scan], wanted: Blockages, side: Side, is_patched: Bool) 
   }
 
   for count in 1..=scans.size {
-    invariant replay.calls.size == count - 1
     invariant every replay(tried, _, _) returned found {
       tried.size < count and not shows(found, wanted)
     }

@@ -200,6 +200,7 @@ pub proof fn meets_if_either_is_spent(
 
   misses_no_route(forward, cells, backward.start, can_enter)
   if backward.is_spent() {
+    // Reversed, the route is one that the backward flood can't have missed.
     route_lemmas.leads_back(cells, forward.start, backward.start, can_enter)
 
     // The backward flood found some route in its steps so far, and that serves in both directions.
