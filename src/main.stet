@@ -201,6 +201,10 @@ fn main() -> u8 {
     any cli.read<Options>(_, _, _, _, _) returned asked { asked == options }
   }
 
+  claim not Trial.feed called
+    or compare returned _
+    or result == lost_output
+    or found_bad_recording()
   claim every compare(_, _) returned report {
     result == lost_output
       or result == match report.verdict() {
