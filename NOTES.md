@@ -1,9 +1,10 @@
 # Notes
 
 ## Open questions
-- With `--scans N`, is a broken `scan` line just after scan N an error? For now it isn't: the word
-  `scan` starts scan N + 1, which is ignored, so a recording that breaks off there can be replayed.
-  Any other bad line before that word is part of scan N, and is an error.
+- Should `--clear-footprint` clear a cell under the robot that the same scan has hit? Its ticket
+  clears all nine cells, but rule 4 says that this one is an obstacle, and the ticket doesn't lift
+  that rule. For now rule 4 wins, so a fresh hit can still strand the robot, as with
+  `--seed 49 --scans 28 --clear-footprint`. Clearing it too would need an exception to rule 4.
 
 ## Rules that must always hold
 The first three are the spec's, and bind the new grid only. The old module keeps its flaw, which
@@ -20,13 +21,19 @@ breaks rule 2, unless it's patched.
    difference would block a route.
 8. The command only exits with 3 if one map really blocked a route of the other's, or only one had
    room for the robot.
-9. Replaying a saved drive, with the same size and patch, prints the same report and exits the same
-   way.
+9. Replaying a saved drive, with the same `--size`, `--patched` and `--clear-footprint`, prints the
+   same report and exits the same way.
 10. A saved cut shows what the drive's last scan showed, and no fewer final scans do.
 11. A recording with an error in the part that's run never gets a verdict, and never changes a file.
+12. Clearing the footprint changes no cell but those under the robot, and only happens with
+    `--clear-footprint`.
+13. With `--patched`, the maps agree in every cell, whether or not the footprint is cleared.
 
 ## Other rules
 - Each scan scrolls the map to the robot, then fades it, and then adds the rays.
+- `--clear-footprint` then sets the 3 by 3 cells under the robot to -60 on both maps, as far as they
+  go, before they're compared. It skips a cell that the scan has hit, on the old map too, so that
+  clearing never makes the maps differ.
 - Every ray counts, so a cell that three rays hit gains three times as much.
 - Evidence that fades or is cleared to exactly 0 is unknown, like a cell that was never seen.
 - The part of a ray that's off the map is dropped.
@@ -49,6 +56,8 @@ breaks rule 2, unless it's patched.
 - The C module takes a size of up to 4,096 cells, so the command does too.
 - A recording's lines may be of any length, and a comment may hold any bytes. A number may have
   leading zeros, or be `-0`. Outside a comment, a byte-order mark or a CR with no LF is an error.
+- With `--scans N`, a broken `scan` line just after scan N is ignored, since the word `scan` starts
+  scan N + 1. Any other bad line before that word is part of scan N, and is an error.
 - The limit of 900,000,000 is on a ray's end as well as on the robot.
 - A write that fails stops the drive, and there's no summary. A cut is written after the summary,
   and if that fails, no line about the cut follows.
