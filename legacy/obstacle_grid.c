@@ -142,3 +142,9 @@ int og_add_scan_patched(og_grid *grid, og_cell origin, const og_ray *rays, size_
   free(saved);
   return 1;
 }
+
+void og_clear_cell(og_grid *grid, og_cell cell) {
+  int at = index_of(grid, cell);
+
+  if (at >= 0) grid->cells[at] = -OG_LIMIT;
+}

@@ -49,4 +49,7 @@ void og_add_scan(og_grid *grid, og_cell origin, const og_ray *rays, size_t count
  * there's no memory. */
 int og_add_scan_patched(og_grid *grid, og_cell origin, const og_ray *rays, size_t count);
 
+/* Makes a cell fully free, whatever it held. Does nothing if it's off the map. */
+void og_clear_cell(og_grid *grid, og_cell cell);
+
 #endif

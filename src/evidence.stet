@@ -3,6 +3,7 @@
 pub const limit = 60
 pub type Evidence = i8 where -limit <= it <= limit
 pub const unknown: Evidence = 0
+pub const fully_free: Evidence = -limit
 
 // The lab's tuning, which the old module has too.
 const hit_gain = 20

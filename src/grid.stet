@@ -1,6 +1,6 @@
 // The new map: a wraparound grid. A cell's slot depends only on its place in the world, so
 // scrolling moves nothing. It just wipes the slots that pass to the cells coming into view.
-import ./evidence { Evidence, after_fade, after_hit, after_pass, unknown }
+import ./evidence { Evidence, after_fade, after_hit, after_pass, fully_free, unknown }
 import ./geometry { Cell, Side, View }
 import ./scan { Trace }
 import ./snapshot { Snapshot }
@@ -209,6 +209,18 @@ pub fn Grid.record(edit self, trace: Trace) {
     }
 
     if @at(hit) is some(evidence) { @set(hit, after_hit(evidence)) }
+  }
+}
+
+// Makes these cells fully free, whatever they held. Those that are out of view are left out.
+pub fn Grid.clear(edit self, cells: [Cell]) {
+  claim @view == old @view
+  claim every cell: Cell {
+    @at(cell) == if cells.has(cell) and @view.has(cell) { -60 } else { (old self).at(cell) }
+  }
+
+  for target in cells {
+    if @view.has(target) { @set(target, fully_free) }
   }
 }
 

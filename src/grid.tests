@@ -61,3 +61,9 @@ test "what's out of sight fades to unknown, and stays there" {
   for _ in 0..20 { grid.fade() }
   expect grid.slots.all(slot => slot == unknown)
 }
+
+test "clearing frees the cells that are in view, and not those that share a slot with the rest" {
+  var grid = numbered_grid()
+  grid.clear([cell(1, 0), cell(5, 0)])
+  expect grid.at(cell(1, 0)) == -60 and grid.at(cell(0, 0)) == 30
+}

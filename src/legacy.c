@@ -69,6 +69,10 @@ static void legacy_OldGrid_add_scan_patched(OldGrid *self, Scan scan) {
   }
 }
 
+static void legacy_OldGrid_clear(OldGrid *self, CellList cells) {
+  for (size_t i = 0; i < cells.size; i++) og_clear_cell((og_grid *)self, to_og_cell(cells.data[i]));
+}
+
 static Snapshot legacy_OldGrid_snapshot(OldGrid *self) {
   og_grid *grid = (og_grid *)self;
   return (Snapshot){

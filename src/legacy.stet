@@ -17,5 +17,6 @@ pub port Legacy {
   OldGrid.fade(edit self)
   OldGrid.add_scan(edit self, scan: Scan)
   OldGrid.add_scan_patched(edit self, scan: Scan)  // No ray lowers a cell that the scan hits.
+  OldGrid.clear(edit self, cells: List<Cell>)
   OldGrid.snapshot(self) readonly -> Snapshot
 }

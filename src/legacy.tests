@@ -91,6 +91,12 @@ fn Model.add(edit self, trace: Trace, protected: [Cell]) {
   }
 }
 
+fn Model.clear(edit self, cells: [Cell]) {
+  for cleared in cells {
+    if edit @cells.get((cleared.x, cleared.y)) is some(value) { value = -60 }
+  }
+}
+
 fn Model.matches(self, map: Snapshot) -> Bool {
   @cells.values() == map.cells.map(value => Int(value))
     and @cells.keys()[0] == (map.view.left(), map.view.top())
@@ -101,7 +107,14 @@ type Near = Int where -4 <= it <= 4
 type SmallSide = Int where 1 <= it <= 8
 data NearRay { x: Near, y: Near, is_hit: Bool }
 type Place = near(Near, Near) | anywhere(Cell)
-type Step = scroll(Place) | fade | scan(Near, Near, List<NearRay>)
+type Step = scroll(Place) | fade | scan(Near, Near, List<NearRay>) | clear(List<Place>)
+
+fn Place.cell(self) -> Cell {
+  match self {
+    :near(x, y) => cell(x, y)
+    :anywhere(far) => far
+  }
+}
 
 test "each module agrees with a plain map after every step" (side: SmallSide, steps: List<Step>) {
   view = View { center: cell(0, 0), side }
@@ -112,11 +125,7 @@ test "each module agrees with a plain map after every step" (side: SmallSide, st
   for step in steps {
     match step {
       :scroll(place) => {
-        center = match place {
-          :near(x, y) => cell(x, y)
-          :anywhere(far) => far
-        }
-
+        center = place.cell()
         old_grid.scroll_to(center)
         patched.scroll_to(center)
         grid.scroll_to(center)
@@ -145,6 +154,14 @@ test "each module agrees with a plain map after every step" (side: SmallSide, st
           old_model.add(trace, protected: [])
           model.add(trace, protected: hit_cells)
         }
+      }
+      :clear(places) => {
+        cells = places.map(place => place.cell())
+        old_grid.clear(cells)
+        patched.clear(cells)
+        grid.clear(cells)
+        old_model.clear(cells)
+        model.clear(cells)
       }
     }
 
