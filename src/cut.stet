@@ -4,7 +4,7 @@ import ./maps { Maps, Version }
 import ./passages { Passage, are_the_same }
 import ./scan { Scan }
 import ./stranding { only_map_with_room, strands_robot }
-import ./trial { Trial }
+import ./trial { Settings, Trial }
 
 const max_scans = 100
 
@@ -36,14 +36,14 @@ pub fn Ending.add(edit self, scan: Scan, maps: Maps) {
   @maps = maps
 }
 
-pub fn Ending.cut(self, is_patched: Bool) -> Cut {
-  // Each try is judged against the drive's last scan, with its size and patch.
-  claim before fewest_scans(scans, wanted, side, patched) {
+pub fn Ending.cut(self, settings: Settings) -> Cut {
+  // Each try is judged against the drive's last scan, with its size and settings.
+  claim before fewest_scans(scans, wanted, side, used) {
     @maps is some(maps)
       and wanted == Blockages.on(maps)
       and side == maps.view().side
       and scans == @scans
-      and patched == is_patched
+      and used == settings
   }
 
   // There's nothing to cut exactly when the last scan blocks no route.
@@ -65,7 +65,7 @@ pub fn Ending.cut(self, is_patched: Bool) -> Cut {
   wanted = Blockages.on(maps)
   if wanted.room_only_on is none and wanted.passages.is_empty() { return :nothing_blocked }
 
-  count = fewest_scans(@scans, wanted, maps.view().side, is_patched) else return :not_enough
+  count = fewest_scans(@scans, wanted, maps.view().side, settings) else return :not_enough
   :found(@last_number - count + 1, copy @scans.last_items(count))
 }
 
@@ -95,13 +95,13 @@ fn Blockages.include(self, wanted: Blockages) -> Bool {
 }
 
 // One more scan can move a passage as well as bring it about, so every count is tried in turn.
-fn fewest_scans(scans: [Scan], wanted: Blockages, side: Side, is_patched: Bool) -> Int? {
+fn fewest_scans(scans: [Scan], wanted: Blockages, side: Side, settings: Settings) -> Int? {
   // It replays the last scan, then the last two, and so on.
-  claim before replay(tried, tried_side, patched) {
+  claim before replay(tried, tried_side, used) {
     tried.size == replay.calls.size + 1
       and tried == scans.last_items(tried.size)
       and tried_side == side
-      and patched == is_patched
+      and used == settings
   }
 
   // The count that it gives shows what's wanted, and no smaller one does. If it gives none, none
@@ -117,22 +117,22 @@ fn fewest_scans(scans: [Scan], wanted: Blockages, side: Side, is_patched: Bool) 
       tried.size < count and not shows(found, wanted)
     }
 
-    if replay(scans.last_items(count), side, is_patched).include(wanted) { return count }
+    if replay(scans.last_items(count), side, settings).include(wanted) { return count }
   }
 
   none
 }
 
 // Runs the scans alone, from unknown maps, and returns what the last of them shows.
-fn replay(scans: [Scan], side: Side, is_patched: Bool) -> Blockages {
+fn replay(scans: [Scan], side: Side, settings: Settings) -> Blockages {
   claim Trial.new.calls.size == 1 and Trial.feed.calls.size == 1
-  claim before Trial.new(view, patched) { view.side == side and patched == is_patched }
+  claim before Trial.new(view, used) { view.side == side and used == settings }
   claim Trial.advance.calls.size == scans.size
   claim before Trial.advance(_, scan) { scans.get(Trial.advance.calls.size) == scan }
   claim before Trial.feed(_, _) { Trial.advance.calls.size == scans.size - 1 }
   claim last Trial.feed returned maps and result == Blockages.on(maps)
 
-  var trial = Trial.new(View { center: scans[0].robot, side }, is_patched)
+  var trial = Trial.new(View { center: scans[0].robot, side }, settings)
   for scan in scans[..scans.size - 1] { trial.advance(scan) }
   Blockages.on(trial.feed(scans[scans.size - 1]))
 }

@@ -18,9 +18,9 @@ fn misses(x: Int, y: Int, count: Int) -> List<Ray> {
 fn parked(rays: List<Ray>) -> Scan { Scan { robot: origin, rays } }
 
 fn cut_of(scans: [Scan], side: Side) -> Cut {
-  var trial = Trial.new(View { center: origin, side }, is_patched: false), ending = Ending.new()
+  var trial = Trial.new(View { center: origin, side }, Settings {}), ending = Ending.new()
   for scan in scans { ending.add(scan, trial.feed(scan)) }
-  ending.cut(is_patched: false)
+  ending.cut(Settings {})
 }
 
 // The old map loses the first scan's post. Later hits top it up as fast as it fades, so the new map
@@ -73,7 +73,7 @@ test "a robot that was stranded has to be again, on the same map" {
 
 // The slow model follows the ticket's words.
 fn maps_after(scans: [Scan], side: Side) -> Maps {
-  var trial = Trial.new(View { center: origin, side }, is_patched: false)
+  var trial = Trial.new(View { center: origin, side }, Settings {})
   scans.map(scan => trial.feed(scan))[scans.size - 1]
 }
 

@@ -11,7 +11,7 @@ import ./recording { BadRecording, Recording }
 import ./report { Report, Verdict }
 import ./routes { has_room }
 import ./scan { Scan }
-import ./trial { Trial }
+import ./trial { Settings, Trial }
 
 // Shows a simulated or recorded drive to the old C obstacle grid and to the new wraparound one, and
 // compares their maps after each scan.
@@ -35,6 +35,8 @@ Options is cli.Cli {
   save as "--save FILE"
 }
 
+fn Options.settings(self) -> Settings { Settings { is_patched: @patched } }
+
 type ScanCount = Int where it >= 1
 
 const default_seed = 1
@@ -44,6 +46,10 @@ const bad_recording: u8 = 2
 
 // This is the exit code that the runtime gives for lost output. A failed save gets it too.
 const lost_output: u8 = 101
+
+spec fn are_as_asked(settings: Settings, options: Options) -> Bool {
+  settings.is_patched == options.patched
+}
 
 spec fn were_always_the_same() -> Bool {
   every Trial.feed(_, _) returned maps { maps.old_map == maps.new_map }
@@ -96,8 +102,8 @@ fn compare<E>(options: Options, keep: fn(Scan, Maps) fails E) -> Report {
   // The drive is the one that was asked for.
   claim if succeeds and options.replay is none { Trial.feed.calls.size == (options.scans else 200) }
   claim before Drive.new(seed) { seed == (options.seed else 1) }
-  claim before Trial.new(view, is_patched) {
-    view.side == options.size and is_patched == options.patched
+  claim before Trial.new(view, settings) {
+    view.side == options.size and are_as_asked(settings, options)
   }
 
   claim Drive.new.calls.size <= 1 and Trial.new.calls.size <= 1
@@ -121,7 +127,8 @@ fn compare<E>(options: Options, keep: fn(Scan, Maps) fails E) -> Report {
 
   limit = if options.replay is none { options.scans else default_scans } else { options.scans }
   var source = Source.open(options), report = Report.new(), done = 0
-  var trial = Trial.new(View { center: Cell { x: 0, y: 0 }, side: options.size }, options.patched)
+  var trial =
+    Trial.new(View { center: Cell { x: 0, y: 0 }, side: options.size }, options.settings())
   while done != limit {
     invariant (source is :simulated(_)) == (options.replay is none)
     invariant Trial.feed.calls.size == done and done <= (limit else done)
@@ -163,8 +170,10 @@ fn run(options: Options) -> Verdict {
   claim not found_bad_recording() or fails BadRecording
   claim before Report.summary(_) { not found_bad_recording() }
   claim before save_cut(cut, _) {
-    not found_bad_recording() and last Ending.cut(_, options.patched) returned made and made == cut
+    not found_bad_recording() and last Ending.cut returned made and made == cut
   }
+
+  claim before Ending.cut(_, settings) { are_as_asked(settings, options) }
 
   var ending = Ending.new()
   report = match options.save {
@@ -175,7 +184,7 @@ fn run(options: Options) -> Verdict {
 
   Console.print(report.summary())
   if options.cut and options.save is some(file) {
-    cut = ending.cut(options.patched)
+    cut = ending.cut(options.settings())
     save_cut(cut, file.path())
     Console.print(cut.describe())
   }

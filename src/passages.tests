@@ -5,7 +5,7 @@ import ./geometry { View }
 import ./sketches { sketch }
 import ./slow_routes { Crossing, beside, crossings_of, distances, parts_of, room_on }
 import ./snapshot { Snapshot }
-import ./trial { Trial }
+import ./trial { Settings, Trial }
 
 fn cell(x: Int, y: Int) -> Cell { Cell { x, y } }
 
@@ -150,7 +150,7 @@ test "random maps have crossings that are cut off, and some on each side of the 
 }
 
 test "the passages on a drive are the model's" {
-  var drive = Drive.new(1), trial = Trial.new(View { center: cell(0, 0), side: 37 }, false)
+  var drive = Drive.new(1), trial = Trial.new(View { center: cell(0, 0), side: 37 }, Settings {})
   for number in 1..=72 {
     maps = trial.feed(drive.next_scan())
 

@@ -4,7 +4,7 @@ import ./geometry { Cell, View }
 import ./sketches { sketch }
 import ./slow_routes { room_on }
 import ./snapshot { Snapshot }
-import ./trial { Trial }
+import ./trial { Settings, Trial }
 
 fn maps_with_wall(wall: Str) -> Maps { sketch(".....\n?....\n{wall}\n.....\n.....") }
 
@@ -197,7 +197,7 @@ test "every passage is shown, however the holes in a wall come and go" (seed: In
 
 test "every passage on a drive is shown" {
   var drive = Drive.new(each(1, 15, 19))
-  var trial = Trial.new(View { center: Cell { x: 0, y: 0 }, side: each(25, 37) }, is_patched: false)
+  var trial = Trial.new(View { center: Cell { x: 0, y: 0 }, side: each(25, 37) }, Settings {})
   check_every_passage_is_shown(List.filled_by(110, _ => trial.feed(drive.next_scan())))
 }
 

@@ -5,22 +5,25 @@ import ./legacy { Legacy, OldGrid }
 import ./maps { Maps }
 import ./scan { Scan }
 
-pub type Trial { old_grid: OldGrid, grid: Grid, is_patched: Bool }
+// How each scan is applied to the maps.
+pub data Settings { is_patched: Bool = false }
 
-pub fn Trial.new(view: View, is_patched: Bool) -> Trial {
-  claim result.grid.view == view and result.is_patched == is_patched
+pub type Trial { old_grid: OldGrid, grid: Grid, settings: Settings }
+
+pub fn Trial.new(view: View, settings: Settings) -> Trial {
+  claim result.grid.view == view and result.settings == settings
   claim every cell: Cell {
     if view.has(cell) { result.grid.at(cell) == 0 }
   }
 
-  Trial { old_grid: OldGrid.new(view), grid: Grid.new(view), is_patched }
+  Trial { old_grid: OldGrid.new(view), grid: Grid.new(view), settings }
 }
 
 // Runs a scan, and returns the maps after it.
 pub fn Trial.feed(edit self, scan: Scan) -> Maps {
   // The new map follows the robot, and it's what the next scan starts from.
   claim result.new_map.view == View { center: scan.robot, side: old @grid.view.side }
-  claim @grid.view == result.new_map.view and @is_patched == old @is_patched
+  claim @grid.view == result.new_map.view and @settings == old @settings
   claim every cell: Cell { @grid.at(cell) == result.new_map.at(cell) }
 
   // A cell starts from the evidence that it had, or from unknown if it has just scrolled into view.
@@ -49,8 +52,8 @@ pub fn Trial.feed(edit self, scan: Scan) -> Maps {
 
   // The old module gets the same scan, in the same steps, and its own map is the one compared.
   claim OldGrid.scroll_to.calls.size == 1 and OldGrid.fade.calls.size == 1
-  claim OldGrid.add_scan.calls.size == if old @is_patched { 0 } else { 1 }
-  claim OldGrid.add_scan_patched.calls.size == if old @is_patched { 1 } else { 0 }
+  claim OldGrid.add_scan.calls.size == if @settings.is_patched { 0 } else { 1 }
+  claim OldGrid.add_scan_patched.calls.size == if @settings.is_patched { 1 } else { 0 }
   claim before OldGrid.scroll_to(_, center) { center == scan.robot }
   claim before OldGrid.fade(_) { OldGrid.scroll_to called }
   claim before OldGrid.add_scan(_, given) { given == scan and OldGrid.fade called }
@@ -67,7 +70,7 @@ pub fn Trial.feed(edit self, scan: Scan) -> Maps {
 pub fn Trial.advance(edit self, scan: Scan) {
   @old_grid.scroll_to(scan.robot)
   @old_grid.fade()
-  if @is_patched { @old_grid.add_scan_patched(scan) } else { @old_grid.add_scan(scan) }
+  if @settings.is_patched { @old_grid.add_scan_patched(scan) } else { @old_grid.add_scan(scan) }
 
   @grid.scroll_to(scan.robot)
   @grid.fade()

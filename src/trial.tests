@@ -5,7 +5,7 @@ import ./scan { Ray }
 test "both maps follow the robot, fade, and then take the scan" {
   start = Cell { x: 0, y: 0 }
   post = Cell { x: 2, y: 0 }
-  var trial = Trial.new(View { center: start, side: 5 }, is_patched: each(false, true))
+  var trial = Trial.new(View { center: start, side: 5 }, Settings { is_patched: each(false, true) })
   first = trial.feed(Scan { robot: start, rays: [Ray { end: post, is_hit: true }] })
   expect first.new_map.at(post) == 20 and first.differences().is_empty()
 
@@ -16,7 +16,7 @@ test "both maps follow the robot, fade, and then take the scan" {
 
 test "on a drive, the new map shows every hit, and never has less evidence than the old" {
   var drive = Drive.new(each(1, 2))
-  var trial = Trial.new(View { center: Cell { x: 0, y: 0 }, side: 37 }, is_patched: false)
+  var trial = Trial.new(View { center: Cell { x: 0, y: 0 }, side: 37 }, Settings {})
   var hits_lost = 0
   for _ in 0..40 {
     scan = drive.next_scan()
