@@ -17,10 +17,10 @@ fn misses(x: Int, y: Int, count: Int) -> List<Ray> {
 
 fn parked(rays: List<Ray>) -> Scan { Scan { robot: origin, rays } }
 
-fn cut_of(scans: [Scan], side: Side) -> Cut {
-  var trial = Trial.new(View { center: origin, side }, Settings {}), ending = Ending.new()
+fn cut_of(scans: [Scan], side: Side, settings: Settings = Settings {}) -> Cut {
+  var trial = Trial.new(View { center: origin, side }, settings), ending = Ending.new()
   for scan in scans { ending.add(scan, trial.feed(scan)) }
-  ending.cut(Settings {})
+  ending.cut(settings)
 }
 
 // The old map loses the first scan's post. Later hits top it up as fast as it fades, so the new map
@@ -72,8 +72,8 @@ test "a robot that was stranded has to be again, on the same map" {
 }
 
 // The slow model follows the ticket's words.
-fn maps_after(scans: [Scan], side: Side) -> Maps {
-  var trial = Trial.new(View { center: origin, side }, Settings {})
+fn maps_after(scans: [Scan], side: Side, settings: Settings) -> Maps {
+  var trial = Trial.new(View { center: origin, side }, settings)
   scans.map(scan => trial.feed(scan))[scans.size - 1]
 }
 
@@ -94,13 +94,13 @@ fn slow_shows(maps: Maps, last: Maps) -> Bool {
   }))
 }
 
-fn slow_cut(scans: [Scan], side: Side) -> Cut {
-  last = maps_after(scans, side)
+fn slow_cut(scans: [Scan], side: Side, settings: Settings) -> Cut {
+  last = maps_after(scans, side, settings)
   room = room_for_robot(last)
   if room.0 == room.1 and passages.find(last).is_empty() { return :nothing_blocked }
 
   for first in reverse max(scans.size - 100, 0)..scans.size {
-    if slow_shows(maps_after(scans[first..], side), last) {
+    if slow_shows(maps_after(scans[first..], side, settings), last) {
       return :found(first + 1, copy scans[first..])
     }
   }
@@ -127,7 +127,8 @@ test "random scans are cut as the slow model says" (seed: Int) {
   var rng = random.new(seed)
   scans = List.filled_by(1 + rng.below(12), _ => random_scan(edit rng))
   side = 7 + rng.below(5)
-  expect cut_of(scans, side) == slow_cut(scans, side)
+  settings = Settings { clears_footprint: each(false, true) }
+  expect cut_of(scans, side, settings) == slow_cut(scans, side, settings)
 }
 
 test "a simulated drive is cut as the slow model says" {
@@ -135,5 +136,5 @@ test "a simulated drive is cut as the slow model says" {
   var drive = Drive.new(seed)
   scans = List.filled_by(length, _ => drive.next_scan())
   cut = cut_of(scans, side)
-  expect cut is :found(_, _) and cut == slow_cut(scans, side)
+  expect cut is :found(_, _) and cut == slow_cut(scans, side, Settings {})
 }

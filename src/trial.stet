@@ -1,12 +1,14 @@
 // Runs the old module and the new grid side by side.
+import ./floor_plan { footprint }
 import ./geometry { Cell, View }
 import ./grid { Grid, faded, with_hits, with_passes }
 import ./legacy { Legacy, OldGrid }
 import ./maps { Maps }
+import ./routes { covers, has_room }
 import ./scan { Scan }
 
 // How each scan is applied to the maps.
-pub data Settings { is_patched: Bool = false }
+pub data Settings { is_patched: Bool = false, clears_footprint: Bool = false }
 
 pub type Trial { old_grid: OldGrid, grid: Grid, settings: Settings }
 
@@ -28,6 +30,7 @@ pub fn Trial.feed(edit self, scan: Scan) -> Maps {
 
   // A cell starts from the evidence that it had, or from unknown if it has just scrolled into view.
   // It fades once. Then it gets all of its hits, and only if it has none, the rays that passed.
+  // If the footprint is cleared, a cell under the robot that has no hits ends up fully free.
   claim any Legacy.trace(traced, view) returned trace {
     traced == scan and view == result.new_map.view and every cell: Cell {
       if result.new_map.at(cell) is some(after) {
@@ -36,6 +39,8 @@ pub fn Trial.feed(edit self, scan: Scan) -> Maps {
         after
           == if hits > 0 {
             with_hits(start, hits)
+          } else if @settings.clears_footprint and covers(scan.robot, cell) {
+            -60
           } else {
             with_passes(start, trace.passes.count_of(cell))
           }
@@ -50,6 +55,11 @@ pub fn Trial.feed(edit self, scan: Scan) -> Maps {
     }
   }
 
+  // If the footprint is cleared, no leftover of an earlier scan takes up the robot's room.
+  claim if @settings.clears_footprint and not has_room(result.new_map, scan.robot) {
+    any cell in scan.hit_cells() { covers(scan.robot, cell) }
+  }
+
   // The old module gets the same scan, in the same steps, and its own map is the one compared.
   claim OldGrid.scroll_to.calls.size == 1 and OldGrid.fade.calls.size == 1
   claim OldGrid.add_scan.calls.size == if @settings.is_patched { 0 } else { 1 }
@@ -60,6 +70,16 @@ pub fn Trial.feed(edit self, scan: Scan) -> Maps {
   claim before OldGrid.add_scan_patched(_, given) { given == scan and OldGrid.fade called }
   claim before OldGrid.snapshot(_) { OldGrid.add_scan called or OldGrid.add_scan_patched called }
   claim any OldGrid.snapshot(_) returned map { map == result.old_map }
+
+  // The same cells are cleared on the old map, after the rays and before it's compared.
+  claim OldGrid.clear.calls.size == if @settings.clears_footprint { 1 } else { 0 }
+  claim before OldGrid.clear(_, cells) {
+    (OldGrid.add_scan called or OldGrid.add_scan_patched called)
+      and OldGrid.snapshot never called
+      and every cell: Cell {
+        cells.has(cell) == (covers(scan.robot, cell) and not scan.hit_cells().has(cell))
+      }
+  }
 
   @advance(scan)
   Maps { old_map: @old_grid.snapshot(), new_map: @grid.snapshot() }
@@ -75,4 +95,17 @@ pub fn Trial.advance(edit self, scan: Scan) {
   @grid.scroll_to(scan.robot)
   @grid.fade()
   @grid.record(Legacy.trace(scan, @grid.view))
+
+  if @settings.clears_footprint {
+    cells = cells_to_clear(scan)
+    @old_grid.clear(cells)
+    @grid.clear(cells)
+  }
+}
+
+// Whatever the sensor has just hit has to stay an obstacle, even under the robot. The old map is
+// spared the same cells, or clearing would itself make the maps differ.
+fn cells_to_clear(scan: Scan) -> List<Cell> {
+  hits = scan.hit_cells()
+  footprint(scan.robot).filter(cell => not hits.has(cell))
 }
