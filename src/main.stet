@@ -1,5 +1,5 @@
 // rolling-map [--seed N | --replay FILE] [--scans N] [--size CELLS] [--patched]
-//             [--save FILE [--cut]]
+//             [--clear-footprint] [--save FILE [--cut]]
 import cli
 import io
 import ./cut { Cut, Ending }
@@ -21,6 +21,7 @@ data Options {
   scans: ScanCount?,        // how long to drive (default: 200, or the whole recording)
   size: Side = 37,          // the map's width and height
   patched: Bool,            // stop the old module's rays from clearing what the same scan hits
+  clear_footprint: Bool,    // end each scan by clearing the cells under the robot, unless just hit
   save: cli.File?,          // also write the scans that were run, as a recording
   cut: Bool,                // save just the fewest final scans that show what the last one shows
 }
@@ -35,7 +36,9 @@ Options is cli.Cli {
   save as "--save FILE"
 }
 
-fn Options.settings(self) -> Settings { Settings { is_patched: @patched } }
+fn Options.settings(self) -> Settings {
+  Settings { is_patched: @patched, clears_footprint: @clear_footprint }
+}
 
 type ScanCount = Int where it >= 1
 
@@ -48,7 +51,7 @@ const bad_recording: u8 = 2
 const lost_output: u8 = 101
 
 spec fn are_as_asked(settings: Settings, options: Options) -> Bool {
-  settings.is_patched == options.patched
+  settings.is_patched == options.patched and settings.clears_footprint == options.clear_footprint
 }
 
 spec fn were_always_the_same() -> Bool {

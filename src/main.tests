@@ -554,8 +554,10 @@ test "neither saving a drive nor replaying it changes the report" (
   seed: Int,
   size: SmallSide,
   is_patched: Bool,
+  clears_footprint: Bool,
 ) {
-  map = "--size {size} {if is_patched { "--patched" } else { "" }}"
+  var map = "--size {size} {if is_patched { "--patched" } else { "" }}"
+  if clears_footprint { map += " --clear-footprint" }
   exit_code = exit_code_of("--seed={seed} --scans 8 {map}")
   report = copy Stdout.out
   expect exit_code_of("--seed={seed} --scans 8 {map} --save a") == exit_code
@@ -817,4 +819,248 @@ test "a cut that can't be written isn't said to be saved" {
   Fs.free_bytes = 0
   expect exit_code_of("--replay a --cut --save a") == 101
   expect was_logged("\"a\"") and Fs.files == files and not Stdout.out.contains("The cut")
+}
+
+test "--clear-footprint clears a leftover that the robot drives onto" {
+  write_file("ghost.txt", "scan 0 0\nhit 2 0\nmiss 3 0\nmiss 3 0\nmiss 3 0\nscan 1 0\n")
+  expect exit_code_of("--replay ghost.txt --size 7 --clear-footprint") == 1
+  expect Stdout.out == """
+    Scan 1: the maps first differ, in 1 cell. The robot is at (0, 0).
+
+    old        new
+    +-------+  +-------+
+    |       |  |       |
+    |       |  |       |
+    |  ...  |  |  ...  |
+    |  .@.o.|  |  .@.X.|
+    |  ...  |  |  ...  |
+    |       |  |       |
+    |       |  |       |
+    +-------+  +-------+
+
+    @ robot   # obstacle   . free   (blank) unknown   * route through a passage
+    Where the evidence differs:   X obstacle   o free   ? unknown
+    x grows to the right, and y downward.
+
+            cell   old   new
+          (2, 0)    -4    20
+
+    The maps differed after 1 of 2 scans, in up to 1 cell.
+    No difference would block a route.
+
+    """
+}
+
+test "a drive whose only blocked route is a leftover under the robot has none once that's cleared" {
+  expect exit_code_of("--seed 97 --scans 400 --size 7 --clear-footprint") == 1
+  expect Stdout.out == """
+    Scan 10: the maps first differ, in 1 cell. The robot is at (-5, 0).
+
+    old        new
+    +-------+  +-------+
+    |#......|  |#......|
+    |.......|  |.......|
+    |.......|  |.......|
+    |...@...|  |...@...|
+    |.......|  |.......|
+    |.......|  |.......|
+    |X......|  |X......|
+    +-------+  +-------+
+
+    @ robot   # obstacle   . free   (blank) unknown   * route through a passage
+    Where the evidence differs:   X obstacle   o free   ? unknown
+    x grows to the right, and y downward.
+
+            cell   old   new
+         (-8, 3)    28    60
+
+    The maps differed after 223 of 400 scans, in up to 4 cells.
+    No difference would block a route.
+
+    """
+}
+
+test "the patched old module still agrees when the footprint is cleared" {
+  expect exit_code_of("--seed 97 --scans 400 --patched --clear-footprint") == 0
+  expect Stdout.out == "The maps agreed in every cell, for 400 scans.\n"
+}
+
+test "cleared cells that the robot has left take 60 scans to fade" {
+  Stdin.input = concat(["scan 0 0\nscan 1 0\n", "scan 2 0\n".repeat(59), "hit 5 0\nmiss 6 0\n"])
+  expect exit_code_of("--replay - --size 9 --clear-footprint") == 1
+  expect Stdout.out == """
+    Scan 61: the maps first differ, in 1 cell. The robot is at (2, 0).
+
+    old          new
+    +---------+  +---------+
+    |         |  |         |
+    |         |  |         |
+    |         |  |         |
+    |  ....   |  |  ....   |
+    |  ..@..X.|  |  ..@..X.|
+    |  ....   |  |  ....   |
+    |         |  |         |
+    |         |  |         |
+    |         |  |         |
+    +---------+  +---------+
+
+    @ robot   # obstacle   . free   (blank) unknown   * route through a passage
+    Where the evidence differs:   X obstacle   o free   ? unknown
+    x grows to the right, and y downward.
+
+            cell   old   new
+          (5, 0)    12    20
+
+    The maps differed after 1 of 61 scans, in up to 1 cell.
+    No difference would block a route.
+
+    """
+}
+
+test "the ground that the robot crossed between scans isn't cleared" {
+  Stdin.input = copy "scan 0 0\nhit 5 1\nhit 5 2\nhit 2 0\nscan 4 0\nhit 4 -3\nmiss 4 -4\n".bytes
+  expect exit_code_of("--replay - --size 12 --clear-footprint") == 1
+  expect Stdout.out == """
+    Scan 2: the maps first differ, in 1 cell. The robot is at (4, 0).
+
+    old             new
+    +------------+  +------------+
+    |            |  |            |
+    |            |  |            |
+    |      .     |  |      .     |
+    |      X     |  |      X     |
+    |      .     |  |      .     |
+    | ... ...    |  | ... ...    |
+    | ...#.@.    |  | ...#.@.    |
+    | .......    |  | .......    |
+    |      .#    |  |      .#    |
+    |            |  |            |
+    |            |  |            |
+    |            |  |            |
+    +------------+  +------------+
+
+    @ robot   # obstacle   . free   (blank) unknown   * route through a passage
+    Where the evidence differs:   X obstacle   o free   ? unknown
+    x grows to the right, and y downward.
+
+            cell   old   new
+         (4, -3)    12    20
+
+    The maps differed after 1 of 2 scans, in up to 1 cell.
+    No difference would block a route.
+
+    """
+}
+
+test "the part of the footprint that's off the map is left out" {
+  Stdin.input = copy """
+    scan 900000000 -900000000
+    hit 899999998 -900000000
+    miss 899999997 -900000000
+    scan 899999999 -900000000
+    scan 12
+    """.bytes
+  expect exit_code_of("--replay - --size 2 --scans 2 --clear-footprint") == 0
+  expect Stdout.out == "The maps agreed in every cell, for 2 scans.\n"
+}
+
+test "a cut is judged with the footprint cleared, and doesn't store the option" {
+  write_file(
+    "door.txt",
+    """
+      scan 0 2
+      miss 0 4
+      scan 0 2
+      hit -3 -2
+      hit 3 -2
+      hit 0 0
+      hit 0 0
+      hit 0 0
+      scan 0 0
+      hit 0 -2
+      miss 0 -4
+      miss 0 -4
+      miss 0 -4
+
+      """,
+  )
+  expect exit_code_of("--replay door.txt --size 9 --clear-footprint --cut --save cut.txt") == 3
+  expect Stdout.out == """
+    Scan 3: the maps first differ, in 1 cell. The robot is at (0, 0).
+
+    old          new
+    +---------+  +---------+
+    |    .    |  |    .    |
+    |    .    |  |    .    |
+    | #  o  # |  | #  X  # |
+    |  .....  |  |  .....  |
+    |   .@.   |  |   .@.   |
+    |   ...   |  |   ...   |
+    |   ...   |  |   ...   |
+    |   ...   |  |   ...   |
+    |    .    |  |    .    |
+    +---------+  +---------+
+
+    @ robot   # obstacle   . free   (blank) unknown   * route through a passage
+    Where the evidence differs:   X obstacle   o free   ? unknown
+    x grows to the right, and y downward.
+
+            cell   old   new
+         (0, -2)    -4    20
+
+    Scan 3: only the old map leaves a passage open, from (-1, -4) to (-1, 0).
+    It takes 4 steps. On the new map, there's no way round.
+
+    old: open             new: blocked
+    +------------------+  +------------------+
+    |      * .         |  |        .         |
+    |      * .         |  |        .         |
+    |  #   * o     #   |  |  #     X     #   |
+    |    . * . . .     |  |    . . . . .     |
+    |      * @ .       |  |      . @ .       |
+    |      . . .       |  |      . . .       |
+    |      . . .       |  |      . . .       |
+    |      . . .       |  |      . . .       |
+    |        .         |  |        .         |
+    +------------------+  +------------------+
+
+    The maps differed after 1 of 3 scans, in up to 1 cell.
+    A difference would block a route after 1 scan. 1 passage is drawn above.
+    The cut has 2 scans, from scan 2.
+
+    """
+
+  expect exit_code_of("--replay cut.txt --size 9") == 1
+  expect Stdout.out == """
+    Scan 2: the maps first differ, in 1 cell. The robot is at (0, 0).
+
+    old          new
+    +---------+  +---------+
+    |    .    |  |    .    |
+    |    .    |  |    .    |
+    | #  o  # |  | #  X  # |
+    |  . . .  |  |  . . .  |
+    |   .@.   |  |   .@.   |
+    |   ...   |  |   ...   |
+    |    .    |  |    .    |
+    |         |  |         |
+    |         |  |         |
+    +---------+  +---------+
+
+    @ robot   # obstacle   . free   (blank) unknown   * route through a passage
+    Where the evidence differs:   X obstacle   o free   ? unknown
+    x grows to the right, and y downward.
+
+            cell   old   new
+         (0, -2)    -4    20
+
+    The maps differed after 1 of 2 scans, in up to 1 cell.
+    No difference would block a route.
+
+    """
+}
+
+test "what the sensor has just hit still strands the robot when the footprint is cleared" {
+  expect exit_code_of("--seed 49 --scans 28 --clear-footprint") == 3
+  expect Stdout.out.contains("Scan 28: only the old map has room for the robot where it stands")
 }

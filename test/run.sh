@@ -26,7 +26,9 @@ expect_exit 3 --size 4096 --scans 20
 border=$(sed -n 4p out)
 if [ "${#border}" != 8198 ]; then echo "the two maps aren't 4,096 cells wide"; exit 1; fi
 expect_exit 0 --size 4096 --scans 10 --patched
+expect_exit 0 --size 4096 --scans 10 --patched --clear-footprint
 expect_exit 0 --size 1
+expect_exit 0 --size 1 --clear-footprint
 
 # On a full disk, the drawings are lost, and it has to say so.
 if [ -c /dev/full ]; then
@@ -41,3 +43,4 @@ expect_text err '--size'
 
 expect_exit 0 --help
 expect_text out usage
+expect_text out --clear-footprint
