@@ -13,6 +13,7 @@ You need a C compiler to build it. Keep the folder `rolling-map.foreign` beside 
     tmp/rolling-map                                  # a drive of 200 scans, on a 37 by 37 map
     tmp/rolling-map --seed 7 --scans 1000 --size 25  # another building, and a smaller map
     tmp/rolling-map --patched                        # with the old module's flaw mended
+    tmp/rolling-map --clear-footprint                # with the cells under the robot cleared
     tmp/rolling-map --replay lab.txt                 # a recording, in place of the simulation
     tmp/rolling-map --scans 98 --cut --save cut.txt  # a small recording that shows scan 98
 
@@ -48,6 +49,16 @@ obstacle is `X` and a free cell is `o`.
 
 With `--patched`, the old module protects its hits too, and the maps agree in every cell.
 
+## Clearing the footprint
+Someone walks past, the robot drives onto the spot, and a map still has them there. That strands it
+at scan 365 of `--seed 97 --scans 400 --size 7`. With `--clear-footprint`, each scan ends by making
+the 3 by 3 cells under the robot fully free, at -60, on both maps, before they're compared. Only the
+place where it stands is cleared, as far as the map goes. From then on those cells fade, scroll and
+take rays like any others.
+
+A cell that the same scan has hit isn't cleared on either map, since whatever the sensor has just
+hit has to be an obstacle on the new one. So a fresh hit can still strand the robot.
+
 ## Recordings
 A recording is text. `scan X Y` starts a scan with the robot at that cell. Each `hit X Y` or
 `miss X Y` after it is a ray, which ends at that cell of the world.
@@ -65,10 +76,11 @@ standard input. It can't be given with `--seed`. Memory doesn't grow with the re
 bad line is named by its number, and then there's no summary. A recording with no scans is bad too.
 
 `--save FILE` also writes the scans that were run, as a recording. FILE is only replaced once it's
-complete, and may be the one that's being replayed.
+complete, and may be the one that's being replayed. A recording doesn't store `--size`,
+`--patched` or `--clear-footprint`, so give them again to get the same report.
 
 With `--cut` too, it saves only the fewest final scans, up to 100, that show what the last scan
-shows. When they're replayed alone, with the same `--size` and `--patched`, a robot that was
+shows. When they're replayed alone, with those three options the same, a robot that was
 stranded is stranded on the same map, and each of the last scan's passages is there again. That is,
 one is open on the same map, with an overlapping gap, and the robot covers some of the same ground
 on both routes. The exit code is still the whole drive's, and one of these lines follows the
@@ -112,8 +124,12 @@ Of the new map, at every size, for a move of any length, and through each whole 
   exactly. The scan then fades each cell once, and adds its rays, by exactly the amounts above.
 - A cell that the sensor hits loses nothing to that scan's other rays. If it's in view, it ends the
   scan as an obstacle.
+- With `--clear-footprint`, each cell under the robot that's in view and wasn't hit ends at -60, and
+  every other cell ends just as that scan would have left it anyway. So the robot has room, unless
+  that scan hit a cell under it.
 - The copy of the grid that's compared and drawn holds the same evidence in the same places.
-- The old module is given the same scan, once, in the same order of scroll, fade and rays.
+- The old module is given the same scan, once, in the same order of scroll, fade and rays. With
+  `--clear-footprint`, and only then, it's asked to clear the same cells before it's compared.
 
 Which cells a ray passes through is up to the C ray tracer, and that's only tested. So is leaving
 out those that are off the map.
@@ -135,13 +151,14 @@ Here "flagged" means that a passage or a stranded robot is found. Drawing it is 
 Of a cut (`Ending`, in src/cut.stet), given each scan that was run and the maps after it:
 - There's nothing to cut exactly when the last scan has no passage and doesn't strand the robot.
 - Otherwise the cut is up to 100 of the final scans, whole and in order. Run alone from new maps,
-  with the same size and patch, they showed what the last scan did, and each smaller number of them
-  was run and didn't. It only says that they aren't enough once every number has been tried.
+  with the same size, patch and clearing, they showed what the last scan did, and each smaller
+  number of them was run and didn't. It only says that they aren't enough once every number has been
+  tried.
 
 Of the command, once it has read its options (`main`, `run` and `compare`):
-- It runs as many scans as were asked for, with that size, and patched only if asked. The seed is
-  passed to the simulation. Each scan that's read from a recording is run, to its end or to
-  `--scans`. Only an error stops it sooner.
+- It runs as many scans as were asked for, with that size, and with the patch and the clearing
+  exactly when asked. The seed is passed to the simulation. Each scan that's read from a recording
+  is run, to its end or to `--scans`. Only an error stops it sooner.
 - If the reader finds an error in a recording, there's no summary, no cut is saved, and it exits
   with 2. Finding the errors is only tested, and so is leaving the file alone during a plain
   `--save`.
@@ -154,7 +171,8 @@ Of the command, once it has read its options (`main`, `run` and `compare`):
 
 ## What's only tested, or checked as it runs
 - All of the C code, including ray tracing. Both modules are compared with a plain map on generated
-  scrolls, fades and scans, and the patched one with the new grid on large maps and whole drives.
+  scrolls, fades, scans and clearings, and the patched one with the new grid on large maps and whole
+  drives. So it's only tested that the maps agree with `--patched`, with or without clearing.
 - That a gap is flagged just once, with exactly its cells, and with the shortest blocked route that
   stays in or beside it. A slow model checks those on random maps of up to 22 by 22 cells, anywhere
   in the world, and on three scans of a drive.
