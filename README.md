@@ -117,7 +117,8 @@ then ends with the number of such scans. If neither map has room, that isn't fla
 | src/drive.stet, building.stet, sensor.stet, shapes.stet | The simulation |
 
 ## What's proved
-The proofs are about runs that finish. They don't rule out a panic, or a search that never ends.
+The proofs are about runs that finish. They don't rule out a panic, or a search that's slow or never
+ends. Nor do they cover a run that's killed, as by Ctrl-C or a closed pipe.
 
 Of the new map, at every size, for a move of any length, and through each whole scan (`Trial.feed`):
 - Cells that scroll into view start as unknown, and scrolling keeps every retained cell's evidence
@@ -131,11 +132,11 @@ Of the new map, at every size, for a move of any length, and through each whole 
 - The old module is given the same scan, once, in the same order of scroll, fade and rays. With
   `--clear-footprint`, and only then, it's asked to clear the same cells before it's compared.
 
-Which cells a ray passes through is up to the C ray tracer, and that's only tested. So is leaving
-out those that are off the map.
+The C code works out which of the map's cells each ray passes through, and that's only tested.
 
 Of the comparison, for any two maps (`Maps.differences`, `passages.find` and `only_map_with_room`).
-Here "flagged" means that a passage or a stranded robot is found. Drawing it is only tested.
+A gap is a patch where the robot fits on just one map. "Flagged" means that a passage or a stranded
+robot is found. Drawing it is only tested.
 - It lists exactly the cells that differ.
 - If the robot could drive between two places on one map but not on the other, and both have room
   for it at those places, a passage is flagged on the map that has the route.
@@ -150,10 +151,9 @@ Here "flagged" means that a passage or a stranded robot is found. Drawing it is 
 
 Of a cut (`Ending`, in src/cut.stet), given each scan that was run and the maps after it:
 - There's nothing to cut exactly when the last scan has no passage and doesn't strand the robot.
-- Otherwise the cut is up to 100 of the final scans, whole and in order. Run alone from new maps,
-  with the same size, patch and clearing, they showed what the last scan did, and each smaller
-  number of them was run and didn't. It only says that they aren't enough once every number has been
-  tried.
+- Otherwise the cut is up to 100 of the final scans, whole and in order. Run alone from unknown
+  maps, with the same size, patch and clearing, they show what the last scan did, and no fewer do.
+- It only says that 100 scans aren't enough once it has tried every number of them.
 
 Of the command, once it has read its options (`main`, `run` and `compare`):
 - It runs as many scans as were asked for, with that size, and with the patch and the clearing
@@ -163,11 +163,11 @@ Of the command, once it has read its options (`main`, `run` and `compare`):
   with 2. Finding the errors is only tested, and so is leaving the file alone during a plain
   `--save`.
 - Otherwise, once it has run a scan, it exits with 101 exactly when a save failed or some of its
-  output wasn't written. If it doesn't, the next two rules hold.
-- It exits with 0 exactly when the maps were the same after every scan, and otherwise with 1 or 3.
-- It exits with 3 if, after any scan, a route was cut off, a gap had to be flagged as above, or only
-  one map had room for the robot where it stood. It only does so if one map really blocked a route
-  of the other's, or only one had room for the robot.
+  output wasn't written.
+- With none of those errors, it exits with 0 if the maps were the same after every scan, and with 1
+  or 3 if they weren't.
+- It's 3 if any scan stranded the robot, or had a passage that the rules above say is flagged. It's
+  only 3 if one map really blocked a route of the other's, or only one had room for the robot.
 
 ## What's only tested, or checked as it runs
 - All of the C code, including ray tracing. Both modules are compared with a plain map on generated
