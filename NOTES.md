@@ -1,10 +1,7 @@
 # Notes
 
 ## Open questions
-- Should `--clear-footprint` clear a cell under the robot that the same scan has hit? Its ticket
-  clears all nine cells, but rule 4 says that this one is an obstacle, and the ticket doesn't lift
-  that rule. For now rule 4 wins, so a fresh hit can still strand the robot, as with
-  `--seed 49 --scans 28 --clear-footprint`. Clearing it too would need an exception to rule 4.
+None.
 
 ## Rules that must always hold
 The first three are the spec's, and bind the new grid only. The old module keeps its flaw, which

@@ -79,6 +79,14 @@ bad line is named by its number, and then there's no summary. A recording with n
 complete, and may be the one that's being replayed. A recording doesn't store `--size`,
 `--patched` or `--clear-footprint`, so give them again to get the same report.
 
+Take care, since the command gives no warning of these:
+- Saving over the replayed file keeps only the scans that are saved. With `--scans` or `--cut`, the
+  rest are gone.
+- A last line that was cut short may still be read as valid, as when `hit 12 15` has become
+  `hit 12 1`.
+- Don't send the report to the file that's being saved, as in `--save f > f`. The recording replaces
+  it, and the report is lost.
+
 With `--cut` too, it saves only the fewest final scans, up to 100, that show what the last scan
 shows. When they're replayed alone, with those three options the same, a robot that was
 stranded is stranded on the same map, and each of the last scan's passages is there again. That is,
