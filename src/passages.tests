@@ -1,9 +1,10 @@
+import math { pi }
 import random
 import ./drive { Drive }
 import ./evidence { Evidence }
 import ./geometry { View }
 import ./sketches { sketch }
-import ./slow_routes { Crossing, beside, crossings_of, distances, parts_of, room_on }
+import ./slow_routes { Crossing, beside, crossings_of, distances, parts_of, room_on, route_of }
 import ./snapshot { Snapshot }
 import ./trial { Settings, Trial }
 
@@ -69,16 +70,18 @@ fn check_against_model(maps: Maps) -> List<Crossing> {
     check_none_is_cut_off(found, open, closed)
     for passage in found { check_is_real(passage, open, closed) }
 
-    // A gap is flagged once if any crossing is blocked, with the shortest, and otherwise not at
-    // all.
+    // A gap is flagged once if any crossing is blocked, with the first of the shortest, and
+    // otherwise not at all.
     gaps = parts_of(open.difference(closed))
     expect found.all(passage => gaps.has(Set.of(passage.gap)))
-    for gap in gaps {
+    for cells in gaps {
+      shown = found.filter(passage => Set.of(passage.gap) == cells)
+      gap = if shown.first() is some(passage) { Set.of(passage.gap) } else { cells }
       crossings = crossings_of(gap, open, closed)
       blocked = crossings.filter(crossing => crossing.extra_steps is not some(..=12))
-      shown = found.filter(passage => Set.of(passage.gap) == gap)
-      expect shown.map(passage => passage.route.size - 1)
-        == blocked.map(crossing => crossing.steps).sorted().first_items(1)
+      shortest = blocked.sorted_by(crossing => crossing.steps)
+      expect shown.map(passage => passage.route)
+        == shortest.first_items(1).map(crossing => route_of(crossing, gap, open, closed))
       tried.append(crossings)
     }
   }
@@ -147,6 +150,48 @@ test "random maps have crossings that are cut off, and some on each side of the 
   crossings = List.filled_by(40, seed => random_maps(seed)).flat_map(check_against_model)
   extra_steps = crossings.map(crossing => crossing.extra_steps)
   expect extra_steps.has(none) and extra_steps.has(12) and extra_steps.has(14)
+}
+
+// Maps with up to three walls, which may slant or curve. Each has a step, smooth or ragged, that's
+// on just one map. Some have holes, and posts that stand near them.
+fn maps_with_steps(seed: Int) -> Maps {
+  var rng = random.new(seed)
+  side = 20 + rng.below(11)
+  var marks = Map<Cell, Char>()
+  for _ in 0..=rng.below(3) {
+    var x = F64(rng.below(side)), y = F64(rng.below(side)), heading = F64(rng.below(16)) * pi / 8.0
+    bend = [0.0, 0.1, -0.1, 0.2][rng.below(4)]
+    (depth, raggedness, clutter) = (1 + rng.below(2), 1 + rng.below(3), rng.below(4))
+    step_mark: Char = if rng.below(2) == 0 { 'N' } else { 'O' }
+    for _ in 0..2 * side {
+      for out in 1..=depth + rng.below(raggedness) {
+        marks[out_from(x, y, heading, out)] = step_mark
+      }
+
+      marks[out_from(x, y, heading, 0)] = if rng.below(10) < clutter { step_mark } else { '#' }
+      if rng.below(12) < clutter { marks[out_from(x, y, heading, 4 + rng.below(3))] = '#' }
+      (x, y, heading) = (x + heading.cos(), y + heading.sin(), heading + bend)
+    }
+  }
+
+  rows = List.filled_by(
+    side,
+    y => List.filled_by(side, x => "{marks.get(cell(x, y)) else '.'}").join(""),
+  )
+  sketch(rows.join("\n"))
+}
+
+// The cell that's this far to one side of a wall.
+fn out_from(x: F64, y: F64, heading: F64, distance: Int) -> Cell {
+  (column, row) = (x - F64(distance) * heading.sin(), y + F64(distance) * heading.cos())
+  (some(whole_x), some(whole_y)) =
+    (column.round().to_int(), row.round().to_int()) else panic("a wall stays near the map")
+  cell(whole_x, whole_y)
+}
+
+test "the passages along random steps are the model's" (seed: Int) {
+  set_time_limit(120s)
+  _ = check_against_model(maps_with_steps(seed))
 }
 
 test "the passages on a drive are the model's" {

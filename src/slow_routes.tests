@@ -24,8 +24,9 @@ fn has_room(map: Snapshot, x: Int, y: Int) -> Bool {
   true
 }
 
+// Up, left, right and down, which is the order that settles ties between routes.
 pub fn beside(cell: Cell) -> List<Cell> {
-  [(1, 0), (0, 1), (-1, 0), (0, -1)].map(((dx, dy)) => Cell { x: cell.x + dx, y: cell.y + dy })
+  [(0, -1), (-1, 0), (1, 0), (0, 1)].map(((dx, dy)) => Cell { x: cell.x + dx, y: cell.y + dy })
 }
 
 // The fewest steps to each cell that can be reached without leaving the room.
@@ -56,20 +57,42 @@ pub fn parts_of(room: Set<Cell>) -> List<Set<Cell>> {
 }
 
 // `extra_steps` is how much longer the way round is, or none if there isn't one.
-pub data Crossing { steps: Int, extra_steps: Int? }
+pub data Crossing { start: Cell, end: Cell, steps: Int, extra_steps: Int? }
+
+// They're in the order of the gap's cells.
+fn mouths_of(gap: Set<Cell>, open: Set<Cell>, closed: Set<Cell>) -> Set<Cell> {
+  Set.of(gap.keys().flat_map(beside).filter(cell => open.has(cell) and closed.has(cell)))
+}
 
 // The best crossing of a gap between each two of its mouths.
 pub fn crossings_of(gap: Set<Cell>, open: Set<Cell>, closed: Set<Cell>) -> List<Crossing> {
-  mouths = closed.filter(cell => open.has(cell) and beside(cell).any(next => gap.has(next)))
+  mouths = mouths_of(gap, open, closed)
   var crossings = List<Crossing>()
   for start in mouths {
     through = distances(start, gap.union(mouths))
     around = distances(start, closed)
     for end in mouths {
       steps = through[end]
-      crossings.push(Crossing { steps, extra_steps: around.get(end).map(all => all - steps) })
+      extra_steps = around.get(end).map(all => all - steps)
+      crossings.push(Crossing { start, end, steps, extra_steps })
     }
   }
 
   crossings
+}
+
+// Goes back from the crossing's end, always to the first cell that's nearer its start.
+pub fn route_of(
+  crossing: Crossing,
+  gap: Set<Cell>,
+  open: Set<Cell>,
+  closed: Set<Cell>,
+) -> List<Cell> {
+  through = distances(crossing.start, gap.union(mouths_of(gap, open, closed)))
+  var route: List<Cell> = [crossing.end]
+  for steps in reverse 0..crossing.steps {
+    route.insert(0, beside(route[0]).filter(cell => through.get(cell) == steps)[0])
+  }
+
+  route
 }
