@@ -15,3 +15,11 @@ expect_exit() {
 expect_text() {
   grep -qF -- "$2" "$1" || { echo "expected '$2' in $1, but got: $(cat "$1")"; exit 1; }
 }
+
+# The same, but the program is killed after this many seconds of processor time. Unlike the clock's
+# time, that depends little on what else is running.
+expect_exit_within() (
+  ulimit -t "$1"
+  shift
+  expect_exit "$@"
+)
