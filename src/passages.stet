@@ -21,14 +21,12 @@ pub data Passage {
   open_on: Version,
   gap: List<Cell>,
   route: List<Cell>,  // The shortest crossing that's blocked, from one mouth to another.
-  way_round: Int?,    // The steps between the route's ends on the other map, if it has any route.
 }
 
 // The robot can drive its route on the open map. The closed map has room at both ends, but no way
-// round or one that's over 12 steps longer, and `way_round` is exactly the shortest.
+// round or one that's over 12 steps longer.
 pub spec fn Passage.is_real(self, open: Snapshot, closed: Snapshot) -> Bool {
   is_blocked(@route, open, closed)
-    and is_shortest(@way_round, closed, @route[0], @route[@route.size - 1])
 }
 
 // A passage lasts for many scans, and its edges shift. But a gap can also grow along a wall to
@@ -129,6 +127,32 @@ pub fn find(maps: Maps) -> List<Passage> {
     + open_only_on(:new_map, new_plan, old_plan, suspects)
 }
 
+// For each passage, the steps between its route's ends on the other map, if that has any route.
+// One can take a search of the whole map, so `find` leaves them to whoever needs them.
+pub fn ways_round(passages: [Passage], maps: Maps) -> List<Int?> {
+  claim result.size == passages.size
+  claim every at in 0..passages.size { passages[at].has_way_round(result[at], maps) }
+
+  if passages.is_empty() { return [] }
+  old_plan = FloorPlan.new(maps.old_map)
+  new_plan = FloorPlan.new(maps.new_map)
+  passages.map(passage => {
+    (start, end) = (passage.route[0], passage.route[passage.route.size - 1])
+    match passage.open_on {
+      :old_map => new_plan.steps_between(start, end)
+      :new_map => old_plan.steps_between(start, end)
+    }
+  })
+}
+
+// This is exactly the shortest way round, on the map that blocks the passage.
+pub spec fn Passage.has_way_round(self, steps: Int?, maps: Maps) -> Bool {
+  closed = if @open_on == :old_map { maps.new_map } else { maps.old_map }
+  @route.first() is some(start)
+    and @route.last() is some(end)
+    and is_shortest(steps, closed, start, end)
+}
+
 // The robot's room can only differ next to a cell that does.
 fn suspects_on(maps: Maps) -> List<Cell> {
   claim every cell: Cell {
@@ -174,8 +198,7 @@ fn open_only_on(
     gap = Flood.fill(suspect, cell => is_in_gap(cell, open, closed)).steps_to.keys()
     seen.extend(gap)
     route = shortest_blocked_crossing(gap, open, closed) else continue
-    way_round = closed.steps_between(route[0], route[route.size - 1])
-    passages.push(Passage { open_on, gap, route, way_round })
+    passages.push(Passage { open_on, gap, route })
   }
 
   passages

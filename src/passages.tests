@@ -23,7 +23,7 @@ test "a doorway that only one map closes is a passage on the other" {
   (wall, open_on) =
     each(("##.N.##", Version.old_map), ("##.n.##", Version.old_map), ("##.O.##", Version.new_map))
   [passage] = find(maps_with_wall(wall)) else panic("expected one passage")
-  expect passage.open_on == open_on and passage.way_round is none
+  expect passage.open_on == open_on and ways_round([passage], maps_with_wall(wall)) == [none]
   expect passage.route == List.filled_by(5, step => cell(3, 1 + step))
 }
 
@@ -47,7 +47,8 @@ test "differences that block no route aren't passages" {
 // which are 12 and 14 steps longer, are the nearest on each side of the limit.
 test "a way round counts as a blockage once it's over 12 steps longer" {
   expect find(maps_with_wall("#.N.###...##")).is_empty()
-  expect find(maps_with_wall("#.N.####...#")).map(passage => passage.way_round) == [18]
+  maps = maps_with_wall("#.N.####...#")
+  expect ways_round(find(maps), maps) == [18]
 }
 
 test "the route that's shown is the shortest of those that are blocked" {
@@ -59,6 +60,7 @@ test "the route that's shown is the shortest of those that are blocked" {
 // Compares what's found with the slow model, and returns all the crossings that the model tried.
 fn check_against_model(maps: Maps) -> List<Crossing> {
   passages = find(maps)
+  ways = ways_round(passages, maps)
   on_old = room_on(maps.old_map)
   on_new = room_on(maps.new_map)
   var tried = List<Crossing>()
@@ -68,7 +70,9 @@ fn check_against_model(maps: Maps) -> List<Crossing> {
   ] {
     found = passages.filter(passage => passage.open_on == version)
     check_none_is_cut_off(found, open, closed)
-    for passage in found { check_is_real(passage, open, closed) }
+    for at, passage in passages {
+      if passage.open_on == version { check_is_real(passage, ways[at], open, closed) }
+    }
 
     // A gap is flagged once if any crossing is blocked, with the first of the shortest, and
     // otherwise not at all.
@@ -99,15 +103,15 @@ fn check_none_is_cut_off(found: [Passage], open: Set<Cell>, closed: Set<Cell>) {
   }
 }
 
-fn check_is_real(passage: Passage, open: Set<Cell>, closed: Set<Cell>) {
+fn check_is_real(passage: Passage, way_round: Int?, open: Set<Cell>, closed: Set<Cell>) {
   route = passage.route
   expect route.all(place => open.has(place)) and route.any(place => passage.gap.has(place))
   for step in 1..route.size { expect beside(route[step - 1]).has(route[step]) }
 
   (start, end) = (route[0], route[route.size - 1])
   expect closed.has(start) and closed.has(end)
-  expect passage.way_round == distances(start, closed).get(end)
-  if passage.way_round is some(steps) { expect steps > route.size - 1 + 12 }
+  expect way_round == distances(start, closed).get(end)
+  if way_round is some(steps) { expect steps > route.size - 1 + 12 }
 }
 
 // Maps of any size up to 22, anywhere in the world, with posts, and walls that have holes. An

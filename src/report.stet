@@ -92,28 +92,37 @@ fn Report.forget_outside(edit self, view: View) {
 
 // Returns the paragraphs about those of the passages that haven't been drawn.
 fn Report.add_passages(edit self, maps: Maps, found: [Passage]) -> List<Text> {
-  var paragraphs = List<Text>()
+  claim before describe(passage, way_round) { passage.has_way_round(way_round, maps) }
+
+  var to_draw = List<Passage>()
   for passage in found {
     if @drawn_in_view.any(earlier => passage.is_same_as(earlier)) { continue }
     @drawn_in_view.push(passage)
-    @passages_drawn += 1
-    paragraphs.append(["Scan {@scans}: {describe(passage)}", drawing.close_up(maps, passage)])
+    to_draw.push(passage)
+  }
+
+  @passages_drawn += to_draw.size
+  ways_round = passages.ways_round(to_draw, maps)
+  var paragraphs = List<Text>()
+  for at, passage in to_draw {
+    paragraphs.push("Scan {@scans}: {describe(passage, ways_round[at])}")
+    paragraphs.push(drawing.close_up(maps, passage))
   }
 
   paragraphs
 }
 
-fn describe(passage: Passage) -> Text {
+fn describe(passage: Passage, way_round: Int?) -> Text {
   steps = passage.route.size - 1
   ends = "from {passage.route[0]} to {passage.route[steps]}"
-  way_round = match passage.way_round {
+  otherwise = match way_round {
     some(detour) => "the way round takes {detour}"
     none => "there's no way round"
   }
 
   """
     only the {passage.open_on.word} map leaves a passage open, {ends}.
-    It takes {steps} steps. On the {passage.open_on.other_word} map, {way_round}.
+    It takes {steps} steps. On the {passage.open_on.other_word} map, {otherwise}.
     """
 }
 
