@@ -33,3 +33,11 @@ test "a route goes step by step from its start to its end" {
   route = Flood.fill(cell(2, 1), next => plan.fits(next)).route_to(cell(3, 3))
   expect route == [cell(2, 1), cell(3, 1), cell(3, 2), cell(3, 3)]
 }
+
+test "a step off either side of the largest map doesn't land in the next row" {
+  view = View { center: cell(2048, 2048), side: 4096 }
+  bits = every_cell_of(view)
+  expect bits.count() == 4096 * 4096
+  expect bits.has(bit_of(view, cell(each(0, 4095), 7)))
+  expect not bits.has(bit_of(view, cell(each(-1, 4096), 7)))
+}
