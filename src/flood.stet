@@ -184,35 +184,3 @@ pub proof fn has_a_route(flood: Flood, end: Cell, can_enter: fn(Cell) -> Bool) {
     }
   }
 }
-
-// Take two floods that have spread equally far from the two ends of a route. Once either is spent,
-// the forward one has arrived.
-pub proof fn meets_if_either_is_spent(
-  forward: Flood,
-  backward: Flood,
-  cells: [Cell],
-  can_enter: fn(Cell) -> Bool,
-) {
-  require forward.keeps_to(can_enter) and backward.keeps_to(can_enter)
-  require forward.steps == backward.steps and (forward.is_spent() or backward.is_spent())
-  require leads(cells, forward.start, backward.start, can_enter)
-  claim forward.steps_to.has(backward.start)
-
-  misses_no_route(forward, cells, backward.start, can_enter)
-  if backward.is_spent() {
-    // Reversed, the route is one that the backward flood can't have missed.
-    route_lemmas.leads_back(cells, forward.start, backward.start, can_enter)
-
-    // The backward flood found some route in its steps so far, and that serves in both directions.
-    misses_no_route(backward, cells.reversed(), forward.start, can_enter)
-    has_a_route(backward, forward.start, can_enter)
-    prove every route: Route {
-      if leads(route.cells, backward.start, forward.start, can_enter)
-          and route.cells.size - 1 <= backward.steps {
-        forward.steps_to.has(backward.start)
-      }
-    } by {
-      route_lemmas.leads_back(route.cells, backward.start, forward.start, can_enter)
-    }
-  }
-}

@@ -1,10 +1,8 @@
-// Where a map has room for the robot, and the routes between those cells. The robot covers 3 by 3
-// cells, and a step takes it one cell up, down, left or right.
+// Where a map has room for the robot, which covers 3 by 3 cells.
 import bitset { BitSet }
 import ./evidence { is_obstacle, unknown }
-import ./flood { Flood, has_a_route, meets_if_either_is_spent, misses_no_route }
 import ./geometry { Cell, View }
-import ./routes { Route, covers, has_room, is_route, is_shortest }
+import ./routes { covers, has_room }
 import ./snapshot { Snapshot }
 
 // A plan has a bit for each cell, row by row. Its rows are a word longer than the largest map's, so
@@ -34,6 +32,13 @@ spec fn is_a_cell(view: View, bit: Size) -> Bool {
     and row < view.side
     and (view.left() + column).abs() <= 1_000_000_000
     and (view.top() + row).abs() <= 1_000_000_000
+}
+
+pub spec fn cell_of(plan: FloorPlan, bit: Size) -> Cell {
+  require plan.room.has(bit)
+  claim plan.view.has(result) and bit_of(plan.view, result) == bit
+
+  Cell { x: plan.view.left() + bit % row_bits, y: plan.view.top() + bit / row_bits }
 }
 
 // Only an obstacle takes up room. A cell that's unknown, or off the map, doesn't.
@@ -127,40 +132,4 @@ pub fn FloorPlan.fits(self, center: Cell) -> Bool {
   claim result == has_room(@map, center)
 
   @view.has(center) and @room.has(bit_of(@view, center))
-}
-
-// The length of the shortest route, or none if there isn't one. It searches from both ends, so that
-// it needn't fill a large map to learn that one end is walled in.
-pub fn FloorPlan.steps_between(self, start: Cell, end: Cell) -> Int? {
-  require @fits(start) and @fits(end)
-  claim is_shortest(result, @map, start, end)
-
-  var forward = Flood.new(start), backward = Flood.new(end)
-  while not forward.steps_to.has(end) {
-    invariant forward.start == start and forward.keeps_to(cell => has_room(@map, cell))
-
-    // The two floods keep in step, which is why either can show that there's no route.
-    invariant backward.steps == forward.steps
-    invariant (forward.steps_to.get(end) else forward.steps) == forward.steps
-
-    if forward.is_spent() or backward.is_spent() {
-      prove every route: Route { not is_route(route.cells, @map, start, end) } by {
-        meets_if_either_is_spent(forward, backward, route.cells, cell => has_room(@map, cell))
-      }
-
-      return none
-    }
-
-    forward.spread(cell => @fits(cell))
-    backward.spread(cell => @fits(cell))
-  }
-
-  proof has_a_route(forward, end, cell => has_room(@map, cell))
-  prove every route: Route {
-    if is_route(route.cells, @map, start, end) { forward.steps < route.cells.size }
-  } by {
-    misses_no_route(forward, route.cells, end, cell => has_room(@map, cell))
-  }
-
-  forward.steps
 }

@@ -1,4 +1,5 @@
 import ./evidence { Evidence }
+import ./flood { Flood }
 import ./sketches { sketch }
 
 fn cell(x: Int, y: Int) -> Cell { Cell { x, y } }
@@ -20,12 +21,6 @@ test "the faintest obstacle takes up room, and a free or unknown cell doesn't" {
   evidence = Evidence(each(-60..61))
   plan = FloorPlan.new(Snapshot { view: View { center: cell(0, 0), side: 1 }, cells: [evidence] })
   expect plan.fits(cell(0, 0)) == (evidence <= 0)
-}
-
-test "it gets through a doorway of three cells, but not one of two" {
-  expect plan_with_wall("##...##").steps_between(cell(3, 0), cell(3, 6)) == 6
-  expect plan_with_wall("...####").steps_between(cell(3, 0), cell(3, 6)) == 10
-  expect plan_with_wall("##..###").steps_between(cell(3, 0), cell(3, 6)) is none
 }
 
 test "a route goes step by step from its start to its end" {

@@ -12,6 +12,7 @@ import ./routes {
   is_shortest, is_step, leads,
 }
 import ./snapshot { Snapshot }
+import ./trips { Trip, fewest_steps }
 import ./route_lemmas
 
 // Stepping round a person or a post takes up to this many extra steps, and blocks nothing.
@@ -133,15 +134,11 @@ pub fn ways_round(passages: [Passage], maps: Maps) -> List<Int?> {
   claim result.size == passages.size
   claim every at in 0..passages.size { passages[at].has_way_round(result[at], maps) }
 
-  if passages.is_empty() { return [] }
-  old_plan = FloorPlan.new(maps.old_map)
-  new_plan = FloorPlan.new(maps.new_map)
-  passages.map(passage => {
-    (start, end) = (passage.route[0], passage.route[passage.route.size - 1])
-    match passage.open_on {
-      :old_map => new_plan.steps_between(start, end)
-      :new_map => old_plan.steps_between(start, end)
-    }
+  on_new_map = fewest_steps(maps.new_map, trips_open_on(:old_map, passages))
+  on_old_map = fewest_steps(maps.old_map, trips_open_on(:new_map, passages))
+  passages.map(passage => match passage.open_on {
+    :old_map => on_new_map[passage.trip()]
+    :new_map => on_old_map[passage.trip()]
   })
 }
 
@@ -152,6 +149,12 @@ pub spec fn Passage.has_way_round(self, steps: Int?, maps: Maps) -> Bool {
     and @route.last() is some(end)
     and is_shortest(steps, closed, start, end)
 }
+
+fn trips_open_on(open_on: Version, passages: [Passage]) -> List<Trip> {
+  passages.filter_map(passage => if passage.open_on == open_on { passage.trip() } else { none })
+}
+
+fn Passage.trip(self) -> Trip { Trip { start: @route[0], end: @route[@route.size - 1] } }
 
 // The robot's room can only differ next to a cell that does.
 fn suspects_on(maps: Maps) -> List<Cell> {
