@@ -10,7 +10,7 @@ barrier() {
     function go(t, inset) {
       if (shape == "straight") { x = 850 * t; y = 300 - inset }
       if (shape == "slanted") { x = 850 * t; y = 300 - inset + 500 * t }
-      if (shape == "wavy") { x = 850 * t; y = 300 - inset + 40 * sin(20 * t) }
+      if (shape == "wavy") { x = 850 * t; y = 800 - inset + 15 * sin(20 * t) }
       if (shape == "bent") { x = 850 * t; y = 700 - inset - 800 * (t < 0 ? -t : t) }
       if (shape == "curved") { x = 850 * t; y = sqrt(1250 ^ 2 - x ^ 2) - 600 - inset }
       x = int(x + 1000.5) - 1000
@@ -26,6 +26,17 @@ barrier() {
       print "scan 0 0"
       if (kind == "railing") {
         for (at = -850; at <= 850; at += 2) { go(at / 850, 0); post(at % 14 == 0) }
+      } else {
+        # The old map loses a step, but keeps the wall behind it and any posts in front.
+        for (at = -850; at <= 850; at++) {
+          go(at / 850, kind == "ragged-step" ? 1 + at * at % 101 % 3 : 1)
+          post(1)
+        }
+
+        for (at = -850; at <= 850; at++) { go(at / 850, 0); post(0) }
+        if (kind == "step-with-posts") {
+          for (at = -800; at <= 800; at += 100) { go(at / 850, 5); post(0) }
+        }
       }
 
       # The hall has side walls that the barrier meets, so there is no way round its ends.
@@ -36,11 +47,12 @@ barrier() {
     }'
 }
 
-for kind in railing; do
+for kind in railing step ragged-step step-with-posts; do
+  if [ $kind = railing ]; then verdict=3; else verdict=1; fi
   for shape in straight slanted wavy bent curved; do
     for place in open hall; do
       barrier $kind $shape $place > $shape-$kind-$place
-      expect_exit_within 15 3 --replay $shape-$kind-$place --size 1801
+      expect_exit_within 15 $verdict --replay $shape-$kind-$place --size 1801
     done
   done
 done
