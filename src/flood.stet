@@ -63,6 +63,17 @@ pub fn Flood.fill(start: Cell, can_enter: fn(Cell) -> Bool) -> Flood {
   flood
 }
 
+// Spreads for this many steps, or until it's spent.
+pub fn Flood.within(steps: Size, start: Cell, can_enter: fn(Cell) -> Bool) -> Flood {
+  proved require can_enter(start)
+  claim result.start == start and result.keeps_to(can_enter)
+  claim result.steps == steps or (result.steps < steps and result.is_spent())
+
+  var flood = Flood.new(start)
+  while flood.steps < steps and not flood.is_spent() { flood.spread(can_enter) }
+  flood
+}
+
 pub fn Flood.is_spent(self) -> Bool {
   claim result == every _, steps in @steps_to { steps < @steps }
 

@@ -77,6 +77,11 @@ pub spec fn is_blocked(cells: [Cell], open: Snapshot, closed: Snapshot) -> Bool 
   blocks(closed, cells) and is_route(cells, open, cells[0], cells[cells.size - 1])
 }
 
+// The cells are a route that stays in the region, and the closed map blocks it.
+pub spec fn is_blocked_in(region: Set<Cell>, cells: [Cell], closed: Snapshot) -> Bool {
+  blocks(closed, cells) and leads(cells, cells[0], cells[cells.size - 1], cell => region.has(cell))
+}
+
 // A blocked route that crosses a single gap: the closed map has no room between its ends.
 pub spec fn is_blocked_crossing(cells: [Cell], open: Snapshot, closed: Snapshot) -> Bool {
   cells.size > 2
