@@ -3,20 +3,17 @@
 // A gap is a connected patch of cells where the robot fits on one map and not on the other. Its
 // mouths are the cells beside it where the robot fits on both. The gap is a passage if it joins two
 // mouths between which the other map has no route, or only a much longer one.
+import ./crossings
 import ./floor_plan { FloorPlan, footprint }
-import ./flood { Flood, has_a_route, misses_no_route, neighbors }
+import ./flood { Flood, neighbors }
 import ./geometry { Cell }
 import ./maps { Maps, Version }
 import ./routes {
-  Route, blocks, can_drive_within, has_room, is_blocked, is_blocked_crossing, is_cut_off, is_route,
-  is_shortest, is_step, leads,
+  Route, has_room, is_blocked, is_blocked_crossing, is_cut_off, is_shortest, is_step,
 }
 import ./snapshot { Snapshot }
 import ./trips { Trip, fewest_steps }
 import ./route_lemmas
-
-// Stepping round a person or a post takes up to this many extra steps, and blocks nothing.
-const max_sidestep = 12
 
 pub data Passage {
   open_on: Version,
@@ -230,10 +227,10 @@ fn shortest_blocked_crossing(gap: [Cell], open: FloorPlan, closed: FloorPlan) ->
   }
 
   mouths = mouths_of(gap, open)
-  crossings = blocked_crossings(mouths, Set.of(gap + mouths), closed)
+  region = Set.of(gap + mouths)
   prove every crossing: Route {
     if is_blocked_crossing(crossing.cells, open.map, closed.map) and gap.has(crossing.cells[1]) {
-      any route in crossings { route.size <= crossing.cells.size }
+      routes.is_blocked_in(region, crossing.cells, closed.map)
     }
   } by {
     cells = crossing.cells
@@ -241,7 +238,7 @@ fn shortest_blocked_crossing(gap: [Cell], open: FloorPlan, closed: FloorPlan) ->
     prove mouths.has(cells[0]) and mouths.has(cells[cells.size - 1])
   }
 
-  crossings.min_by(route => route.size)
+  crossings.shortest_blocked(mouths, region, closed)
 }
 
 // The gap is whole, so a cell beside it that fits on the open map fits on both.
@@ -262,135 +259,4 @@ fn mouths_of(gap: [Cell], open: FloorPlan) -> List<Cell> {
 
 spec fn borders(cell: Cell, gap: [Cell]) -> Bool {
   not gap.has(cell) and any from in gap { is_step(from, cell) }
-}
-
-// The cells stay in the region, from this start to one of these ends, and the closed map blocks
-// them.
-spec fn is_blocked_in(
-  region: Set<Cell>,
-  cells: [Cell],
-  starts: [Cell],
-  ends: [Cell],
-  closed: FloorPlan,
-) -> Bool {
-  blocks(closed.map, cells)
-    and starts.has(cells[0])
-    and ends.has(cells[cells.size - 1])
-    and leads(cells, cells[0], cells[cells.size - 1], cell => region.has(cell))
-}
-
-// For each mouth, the shortest crossing of the region to a later one that's blocked, if any is.
-fn blocked_crossings(mouths: [Cell], region: Set<Cell>, closed: FloorPlan) -> List<List<Cell>> {
-  proved require every mouth in mouths { region.has(mouth) and closed.fits(mouth) }
-  claim every route in result { is_blocked_in(region, route, mouths, mouths, closed) }
-  claim every crossing: Route {
-    if is_blocked_in(region, crossing.cells, mouths, mouths, closed) {
-      any route in result { route.size <= crossing.cells.size }
-    }
-  }
-
-  var crossings = List<List<Cell>>()
-  for index, start in mouths {
-    invariant every crossing: Route {
-      if is_blocked_in(region, crossing.cells, mouths[..index], mouths, closed)
-          or is_blocked_in(region, crossing.cells, mouths, mouths[..index], closed) {
-        any route in crossings { route.size <= crossing.cells.size }
-      }
-    }
-
-    found = blocked_crossings_from(start, mouths[index + 1..], region, closed)
-    prove every crossing: Route {
-      if is_blocked_in(region, crossing.cells, mouths[index + 1..], [start], closed) {
-        any route in found { route.size <= crossing.cells.size }
-      }
-    } by {
-      route_lemmas.blocks_both_ways(closed.map, crossing.cells)
-      route_lemmas.leads_back(crossing.cells, crossing.cells[0], start, cell => region.has(cell))
-      prove is_blocked_in(
-        region,
-        Route { cells: crossing.cells.reversed() }.cells,
-        [start],
-        mouths[index + 1..],
-        closed,
-      )
-    }
-
-    prove every crossing: Route {
-      not is_blocked_in(region, crossing.cells, [start], [start], closed)
-    } by {
-      route_lemmas.is_a_route([start], start, start, cell => has_room(closed.map, cell))
-    }
-
-    crossings.append(found)
-  }
-
-  crossings
-}
-
-fn blocked_crossings_from(
-  start: Cell,
-  ends: [Cell],
-  region: Set<Cell>,
-  closed: FloorPlan,
-) -> List<List<Cell>> {
-  proved require region.has(start) and closed.fits(start) and every end in ends { closed.fits(end) }
-  claim every route in result { is_blocked_in(region, route, [start], ends, closed) }
-  claim every crossing: Route {
-    if is_blocked_in(region, crossing.cells, [start], ends, closed) {
-      any route in result { route.size <= crossing.cells.size }
-    }
-  }
-
-  through = Flood.fill(start, cell => region.has(cell))
-  var around = Flood.new(start), crossings = List<List<Cell>>()
-  for done, end in ends {
-    invariant around.start == start and around.keeps_to(cell => has_room(closed.map, cell))
-    invariant every route in crossings { is_blocked_in(region, route, [start], ends, closed) }
-    invariant every crossing: Route {
-      if is_blocked_in(region, crossing.cells, [start], ends[..done], closed) {
-        any route in crossings { route.size <= crossing.cells.size }
-      }
-    }
-
-    prove every crossing: Route {
-      if leads(crossing.cells, start, end, cell => region.has(cell)) {
-        through.steps_to.get(end) is some(steps) and steps < crossing.cells.size
-      }
-    } by {
-      misses_no_route(through, crossing.cells, end, cell => region.has(cell))
-    }
-
-    // A long gap has many mouths, and a route for each two of them would fill the memory.
-    if crossings.any(route => route.size - 1 <= through.steps_to[end]) { continue }
-    if not gets_round(edit around, end, through.steps_to[end] + max_sidestep, closed) {
-      crossings = [through.route_to(end)]
-    }
-  }
-
-  crossings
-}
-
-// Spreads only as far as it takes to tell whether the end is within this many steps.
-fn gets_round(edit around: Flood, end: Cell, allowed: Int, closed: FloorPlan) -> Bool {
-  proved require around.keeps_to(cell => has_room(closed.map, cell))
-  claim around.start == old around.start and around.keeps_to(cell => has_room(closed.map, cell))
-  claim result == can_drive_within(allowed, closed.map, around.start, end)
-
-  while around.steps < allowed and not around.steps_to.has(end) {
-    invariant around.start == old around.start
-      and around.keeps_to(cell => has_room(closed.map, cell))
-
-    around.spread(cell => closed.fits(cell))
-  }
-
-  proof if around.steps_to.has(end) { has_a_route(around, end, cell => has_room(closed.map, cell)) }
-  prove every route: Route {
-    if is_route(route.cells, closed.map, around.start, end) and route.cells.size - 1 <= allowed {
-      around.steps_to.get(end) is some(steps) and steps <= allowed
-    }
-  } by {
-    misses_no_route(around, route.cells, end, cell => has_room(closed.map, cell))
-  }
-
-  around.steps_to.get(end) is some(steps) and steps <= allowed
 }

@@ -1,8 +1,8 @@
 // Facts about routes, which the proofs of the search rely on.
 import ./geometry { Cell }
 import ./routes {
-  Route, blocks, can_drive, can_drive_within, is_shortest, has_blocked_crossing, has_room,
-  has_route_of, is_blocked_crossing, is_cut_off, is_route, is_step, leads,
+  Route, can_drive, can_drive_within, has_blocked_crossing, has_room, has_route_of,
+  is_blocked_crossing, is_cut_off, is_route, is_shortest, is_step, leads,
 }
 import ./snapshot { Snapshot }
 
@@ -76,18 +76,6 @@ proof fn drives_on(map: Snapshot, start: Cell, middle: Cell, end: Cell) {
     } by {
       is_a_route(first.cells + second.cells[1..], start, end, cell => has_room(map, cell))
     }
-  }
-}
-
-pub proof fn blocks_both_ways(map: Snapshot, cells: [Cell]) {
-  require blocks(map, cells)
-  claim blocks(map, cells.reversed())
-
-  (start, end) = (cells[0], cells[cells.size - 1])
-  prove every route: Route {
-    if is_route(route.cells, map, end, start) { route.cells.size > cells.size + 12 }
-  } by {
-    leads_back(route.cells, end, start, cell => has_room(map, cell))
   }
 }
 

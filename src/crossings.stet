@@ -1,0 +1,169 @@
+// Finds the shortest crossing of a gap that the closed map blocks. A crossing stays in the gap's
+// region, which is the gap and its mouths.
+//
+// A step along a wall is a gap with thousands of mouths, which is too many to flood the closed map
+// from each. So crossings are first ruled out by surveys, which only flood a band beside the gap.
+import ./flood { Flood, has_a_route, misses_no_route }
+import ./floor_plan { FloorPlan }
+import ./geometry { Cell }
+import ./routes { Route, can_drive_within, has_room, is_blocked_in, is_route, leads }
+import ./surveys { Band, Survey, max_sidestep, rules_out_crossings }
+
+// Each blocked crossing starts at one of these mouths, and has at least that mouth's steps.
+spec fn are_bounds(at_least: Map<Cell, Size>, region: Set<Cell>, closed: FloorPlan) -> Bool {
+  every crossing: Route {
+    if is_blocked_in(region, crossing.cells, closed.map) {
+      at_least.get(crossing.cells[0]) is some(steps) and steps < crossing.cells.size
+    }
+  }
+}
+
+// Ties go to the start that comes first in `mouths`, and then to the end that does.
+pub fn shortest_blocked(mouths: [Cell], region: Set<Cell>, closed: FloorPlan) -> List<Cell>? {
+  proved require every cell: Cell { mouths.has(cell) == (region.has(cell) and closed.fits(cell)) }
+  claim if result is some(route) { is_blocked_in(region, route, closed.map) }
+  claim every crossing: Route {
+    if is_blocked_in(region, crossing.cells, closed.map) {
+      result is some(route) and route.size <= crossing.cells.size
+    }
+  }
+
+  // The mouths that may have a blocked crossing, each with the fewest steps that one could take.
+  var at_least = Map.of(mouths, mouth => (mouth, Size(0))), band = Band.new(mouths)
+  loop {
+    invariant are_bounds(at_least, region, closed)
+    invariant every mouth, _ in at_least { mouths.has(mouth) and band.cells.has(mouth) }
+
+    (start, steps) = try lowest(at_least)
+
+    // Surveys start short, so that no long ones are made if there's a short crossing to be found.
+    survey = Survey.new(start, 8 * (steps + 1), region, band, closed)
+    raise_bounds(edit at_least, survey)
+    proof rules_out_crossings(survey, region, closed)
+    if at_least.get(start) != steps { continue }
+    if blocked_crossing_from(start, steps, mouths, region, closed) is some(route) { return route }
+
+    // There's a way round that the survey missed, so the band is too narrow.
+    at_least[start] = steps + 1
+    band.widen(closed)
+  }
+}
+
+// The first of the mouths that have the fewest steps.
+fn lowest(at_least: Map<Cell, Size>) -> (Cell, Size)? {
+  claim if result is some((mouth, fewest)) { at_least.get(mouth) == fewest }
+  claim every _, steps in at_least { result is some((_, fewest)) and fewest <= steps }
+
+  var best: (Cell, Size)? = none
+  for mouth, steps in at_least {
+    if best is some((_, fewest)) and fewest <= steps { continue }
+    best = (mouth, steps)
+  }
+
+  best
+}
+
+fn raise_bounds(edit at_least: Map<Cell, Size>, survey: Survey) {
+  claim every mouth, _ in at_least { (old at_least).has(mouth) }
+  claim every mouth: Cell {
+    at_least.get(mouth) == (old at_least).get(mouth)
+      or follows_from(survey, mouth, at_least.get(mouth))
+  }
+
+  horizon = survey.horizon else {
+    at_least.retain((mouth, _) => survey.offset_of(mouth) is none)
+    return
+  }
+
+  for mouth, _ in survey.through.steps_to {
+    offset = survey.offset_of(mouth) else continue
+    if edit at_least.get(mouth) is some(steps) { steps = max(steps, horizon - offset) }
+  }
+}
+
+spec fn follows_from(survey: Survey, mouth: Cell, bound: Size?) -> Bool {
+  survey.offset_of(mouth) is some(offset)
+    and if survey.horizon is some(horizon) { bound is some(steps) and steps + offset == horizon }
+}
+
+// A blocked crossing of up to `max_steps` from this start, to the first of the mouths that it can.
+fn blocked_crossing_from(
+  start: Cell,
+  max_steps: Size,
+  mouths: [Cell],
+  region: Set<Cell>,
+  closed: FloorPlan,
+) -> List<Cell>? {
+  proved require mouths.has(start)
+    and every mouth in mouths { region.has(mouth) and closed.fits(mouth) }
+  claim if result is some(route) {
+    is_blocked_in(region, route, closed.map) and route.size - 1 <= max_steps
+  }
+
+  claim if result is none { none_is_blocked(start, max_steps, mouths, region, closed) }
+
+  through = Flood.within(max_steps, start, cell => region.has(cell))
+  var around = Flood.new(start)
+  for done, end in mouths {
+    invariant around.start == start and around.keeps_to(cell => has_room(closed.map, cell))
+    invariant none_is_blocked(start, max_steps, mouths[..done], region, closed)
+
+    prove every crossing: Route {
+      if leads(crossing.cells, start, end, cell => region.has(cell))
+          and crossing.cells.size - 1 <= max_steps {
+        through.steps_to.get(end) is some(steps) and steps < crossing.cells.size
+      }
+    } by {
+      misses_no_route(through, crossing.cells, end, cell => region.has(cell))
+    }
+
+    steps = through.steps_to.get(end) else continue
+    if not gets_round(edit around, end, steps + max_sidestep, closed) {
+      return through.route_to(end)
+    }
+  }
+
+  none
+}
+
+spec fn none_is_blocked(
+  start: Cell,
+  max_steps: Int,
+  ends: [Cell],
+  region: Set<Cell>,
+  closed: FloorPlan,
+) -> Bool {
+  every crossing: Route {
+    cells = crossing.cells
+    if is_blocked_in(region, cells, closed.map)
+        and cells[0] == start
+        and ends.has(cells[cells.size - 1]) {
+      cells.size - 1 > max_steps
+    }
+  }
+}
+
+// Spreads only as far as it takes to tell whether the end is within this many steps.
+fn gets_round(edit around: Flood, end: Cell, allowed: Int, closed: FloorPlan) -> Bool {
+  proved require around.keeps_to(cell => has_room(closed.map, cell))
+  claim around.start == old around.start and around.keeps_to(cell => has_room(closed.map, cell))
+  claim result == can_drive_within(allowed, closed.map, around.start, end)
+
+  while around.steps < allowed and not around.steps_to.has(end) {
+    invariant around.start == old around.start
+      and around.keeps_to(cell => has_room(closed.map, cell))
+
+    around.spread(cell => closed.fits(cell))
+  }
+
+  proof if around.steps_to.has(end) { has_a_route(around, end, cell => has_room(closed.map, cell)) }
+  prove every route: Route {
+    if is_route(route.cells, closed.map, around.start, end) and route.cells.size - 1 <= allowed {
+      around.steps_to.get(end) is some(steps) and steps <= allowed
+    }
+  } by {
+    misses_no_route(around, route.cells, end, cell => has_room(closed.map, cell))
+  }
+
+  around.steps_to.get(end) is some(steps) and steps <= allowed
+}
