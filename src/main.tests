@@ -1122,3 +1122,8 @@ test "a low step along a wall blocks nothing" {
   expect exit_code_of("--replay step.txt --size 25 --patched") == 0
   expect Stdout.out == "The maps agreed in every cell, for 2 scans.\n"
 }
+
+test "with --cut, a mistyped folder is refused before the drive" {
+  expect exit_code_of("--scans 98 --cut --save absent/x") == 101
+  expect was_logged("absent/x") and Stdout.out == ""
+}
