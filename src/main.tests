@@ -1127,3 +1127,25 @@ test "with --cut, a mistyped folder is refused before the drive" {
   expect exit_code_of("--scans 98 --cut --save absent/x") == 101
   expect was_logged("absent/x") and Stdout.out == ""
 }
+
+test "--cut refuses at the start whatever a plain --save does, whatever the drive" {
+  write_file("logs/a.txt", "scan 0 0\n")
+  write_file("bad.txt", "the battery died\n")
+  files = copy Fs.files
+  target = each("absent/x", "logs", "logs/", "logs/a.txt/x", ".")
+
+  // These have a cut, have none, are bad, are missing, and would wait for ever.
+  source = each(
+    "--seed 49 --scans 28",
+    "--replay logs/a.txt",
+    "--replay bad.txt",
+    "--replay absent.txt",
+    "--replay -",
+  )
+  Stdin.stays_open = true
+
+  expect exit_code_of("{source} --save {target}") == 101 and Stdout.out == ""
+  refusal = copy Log.lines
+  expect exit_code_of("{source} --cut --save {target}") == 101 and Stdout.out == ""
+  expect Log.lines == refusal and was_logged(target) and Fs.files == files
+}

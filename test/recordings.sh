@@ -24,6 +24,19 @@ if [ "$(ls -A saved) $(cat saved/kept)" != 'kept scan 1 1' ]; then echo "a file 
 expect_exit 101 --scans 1 --save absent/drive
 expect_text err 'absent/drive'
 
+# --cut refuses whatever a plain save does, in the same words, before it reads any of the drive.
+mkfifo pipe
+ln -s absent/drive dangling
+ln -s circle circle
+for target in absent/drive saved saved/kept/drive pipe dangling circle /dev/stdout; do
+  expect_exit 101 --replay original --save $target
+  mv err refusal
+  echo 'scan 0 0' | { expect_exit 101 --replay - --cut --save $target; cat > unread; }
+  cmp err refusal
+  cmp out /dev/null
+  expect_text unread 'scan 0 0'
+done
+
 # A recording needn't end, and a line can be of any length.
 yes 'scan 0 0' | expect_exit 0 --replay - --scans 50000
 expect_text out 'for 50,000 scans.'
