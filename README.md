@@ -98,6 +98,10 @@ summary:
     Nothing was saved: the last scan blocks no route.
     Nothing was saved: the last 100 scans aren't enough.
 
+If there's no cut, FILE stays as it was, or absent. With or without `--cut`, a FILE that can't be
+saved to, as in a mistyped folder, is refused before any of the drive is read, with exit code 101
+and no report.
+
 ## How the maps work
 A cell's evidence runs from -60 to 60. Above 0 it's an obstacle, below 0 it's free, and at 0 it's
 unknown. A hit discards any evidence that the cell is free and adds 20, a ray that passes through

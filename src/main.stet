@@ -74,6 +74,10 @@ spec fn one_stranded_the_robot() -> Bool {
 
 spec fn found_bad_recording() -> Bool { Recording.open failed _ or Recording.next_scan failed _ }
 
+spec fn a_save_failed() -> Bool {
+  check_can_save failed _ or compare_and_save failed _ or save_cut failed _
+}
+
 // Where the scans come from.
 type Source = simulated(Drive) | replayed(Recording)
 
@@ -151,6 +155,7 @@ fn compare<E>(options: Options, keep: fn(Scan, Maps) fails E) -> Report {
 // The file is only replaced once the whole drive has been run and written.
 fn compare_and_save(options: Options, path: Path) -> Report {
   claim not found_bad_recording() or fails BadRecording
+  claim succeeds == (io.save_with never failed)
 
   var report = Report.new()
   io.save_with(path, add => {
@@ -160,8 +165,17 @@ fn compare_and_save(options: Options, path: Path) -> Report {
   report
 }
 
+type Abandoned {}
+
+// Fails as a save would at its start. It starts one and abandons it, which leaves the file alone.
+fn check_can_save(path: Path) {
+  io.save_with(path, _ => fail Abandoned {}) catch Abandoned(_) {}
+}
+
 // The file is left alone unless there's a cut.
 fn save_cut(cut: Cut, path: Path) {
+  claim succeeds == (io.save_with never failed)
+
   if cut is :found(_, scans) {
     io.save_with(path, add => for scan in scans { add(recording.text_of(scan)) })
   }
@@ -180,7 +194,10 @@ fn run(options: Options) -> Verdict {
 
   var ending = Ending.new()
   report = match options.save {
-    some(_) if options.cut => compare(options, (scan, maps) => ending.add(scan, maps))
+    some(file) if options.cut => {
+      check_can_save(file.path())
+      compare(options, (scan, maps) => ending.add(scan, maps))
+    }
     some(file) => compare_and_save(options, file.path())
     none => compare(options, (_, _) => {})
   }
@@ -198,16 +215,14 @@ fn run(options: Options) -> Verdict {
 fn main() -> u8 {
   // It only gives a verdict once all that it printed or saved has been written.
   claim if Trial.feed called and not found_bad_recording() {
-    (result != lost_output) == (Stdout.flush returned :done and io.save_with never failed)
+    (result != lost_output) == (Stdout.flush returned :done and not a_save_failed())
   }
 
   claim before Console.print(_) { Stdout.flush never called }
 
   // It runs the drive that was asked for, once, and exits with that drive's verdict.
   claim compare.calls.size <= 1
-  claim after cli.read<Options>(_, _, _, _, _) returned _ {
-    compare called or io.save_with failed _
-  }
+  claim after cli.read<Options>(_, _, _, _, _) returned _ { compare called or a_save_failed() }
 
   claim before compare(options, _) {
     any cli.read<Options>(_, _, _, _, _) returned asked { asked == options }
