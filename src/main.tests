@@ -1149,3 +1149,33 @@ test "--cut refuses at the start whatever a plain --save does, whatever the driv
   expect exit_code_of("{source} --cut --save {target}") == 101 and Stdout.out == ""
   expect Log.lines == refusal and was_logged(target) and Fs.files == files
 }
+
+test "far from (0, 0), each map's evidence is under its own heading" {
+  (drive, rows) = each(
+    (
+      "scan 5000000 4649776\nhit 5000002 4649776\nmiss 5000003 4649776\n",
+      """
+                      cell   old   new
+        (5000002, 4649776)    12    20
+        """,
+    ),
+    (
+      "scan -998 -100\nhit -998 -102\nmiss -998 -103\nhit -1000 -100\nmiss -1001 -100\nhit -998 -98\nmiss -998 -97\n",
+      """
+                 cell   old   new
+         (-998, -102)    12    20
+        (-1000, -100)    12    20
+          (-998, -98)    12    20
+        """,
+    ),
+    (
+      "scan -1000 -100\nhit -998 -98\nmiss -997 -97\n",
+      """
+                cell   old   new
+         (-998, -98)    12    20
+        """,
+    ),
+  )
+  Stdin.input = copy drive.bytes
+  expect exit_code_of("--replay - --size 7") == 1 and Stdout.out.contains("\n\n{rows}\n\n")
+}
