@@ -1,3 +1,4 @@
+import random
 import ./passages { find }
 import ./sketches { sketch }
 
@@ -68,4 +69,28 @@ test "the faintest obstacle is drawn as one" { expect whole_maps(sketch("n")).co
 
 test "the robot is drawn over any cell that the maps agree on" {
   expect whole_maps(sketch(each(".", "?", "#"))).contains("|@|  |@|")
+}
+
+test "wherever the map is, each entry of the table ends under its heading" (seed: Int) {
+  // Cells near a power of ten have names of different lengths.
+  var rng = random.new(seed)
+  x = [1, -1][rng.below(2)] * 10.pow(rng.below(9))
+  y = [1, -1][rng.below(2)] * 10.pow(rng.below(9))
+  view = View { center: Cell { x, y }, side: 3 }
+  maps = Maps {
+    old_map: Snapshot { view, cells: List.filled_by(9, _ => Evidence(rng.below(121) - 60)) },
+    new_map: Snapshot { view, cells: List.filled_by(9, _ => Evidence(rng.below(121) - 60)) },
+  }
+
+  cells = maps.differences().first_items(1 + rng.below(9))
+  lines = evidence_table(maps, cells).lines()
+  width = lines[0].size - 12
+  expect lines[0].trim_start() == "cell   old   new"
+  expect width == 12 or (width > 12 and lines.any(line => line.starts_with("(")))
+  for at, cell in cells {
+    line = lines[at + 1]
+    expect line.size == lines[0].size and line[..width].trim_start() == "{cell}"
+    expect line[width..width + 6].trim_start() == "{evidence_at(maps.old_map, cell)}"
+    expect line[width + 6..].trim_start() == "{evidence_at(maps.new_map, cell)}"
+  }
 }
