@@ -60,3 +60,5 @@ breaks rule 2, unless it's patched.
   and if that fails, no line about the cut follows.
 - `--save` needs a file that it can replace, so `-` is a wrong option, and a pipe is a failed write.
 - If the report's reader goes away, as after `| head`, the drive stops there, and nothing is saved.
+- The evidence table's first column is as wide as its longest entry, and at least 12 characters. The
+  other two are 6 wide. All three are right-aligned, headings included.

@@ -73,18 +73,20 @@ fn area_around(cells: [Cell], reach: Int, view: View) -> Area {
 }
 
 pub fn evidence_table(maps: Maps, cells: [Cell]) -> Text {
-  var lines: List<Text> = [table_row("cell", "old", "new")]
+  var cell_width = 12
+  for cell in cells { cell_width = max(cell_width, "{cell}".size) }
+
+  var lines: List<Text> = [table_row("cell", "old", "new", cell_width)]
   for cell in cells {
-    lines.push(
-      table_row("{cell}", "{evidence_at(maps.old_map, cell)}", "{evidence_at(maps.new_map, cell)}")
-    )
+    (old_value, new_value) = (evidence_at(maps.old_map, cell), evidence_at(maps.new_map, cell))
+    lines.push(table_row("{cell}", "{old_value}", "{new_value}", cell_width))
   }
 
   lines.join("\n")
 }
 
-fn table_row(cell: Str, old_value: Str, new_value: Str) -> Text {
-  "{cell.pad_start(12)}{old_value.pad_start(6)}{new_value.pad_start(6)}"
+fn table_row(cell: Str, old_value: Str, new_value: Str, cell_width: Int) -> Text {
+  "{cell.pad_start(cell_width)}{old_value.pad_start(6)}{new_value.pad_start(6)}"
 }
 
 fn evidence_at(map: Snapshot, cell: Cell) -> Evidence {
