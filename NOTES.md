@@ -25,6 +25,8 @@ breaks rule 2, unless it's patched.
 12. Clearing the footprint changes no cell but those under the robot, and only happens with
     `--clear-footprint`.
 13. With `--patched`, the maps agree in every cell, whether or not the footprint is cleared.
+14. If the report's reader goes away, as after `| head`, the file that's being saved is as it was, or
+    complete. It's never partial.
 
 ## Other rules
 - Each scan scrolls the map to the robot, then fades it, and then adds the rays.
@@ -59,6 +61,5 @@ breaks rule 2, unless it's patched.
 - A write that fails stops the drive, and there's no summary. A cut is written after the summary,
   and if that fails, no line about the cut follows.
 - `--save` needs a file that it can replace, so `-` is a wrong option, and a pipe is a failed write.
-- If the report's reader goes away, as after `| head`, the drive stops there, and nothing is saved.
 - The evidence table's first column is as wide as its longest entry, and at least 12 characters. The
   other two are 6 wide. All three are right-aligned, headings included.

@@ -79,6 +79,10 @@ bad line is named by its number, and then there's no summary. A recording with n
 complete, and may be the one that's being replayed. A recording doesn't store `--size`,
 `--patched` or `--clear-footprint`, so give them again to get the same report.
 
+If the report's reader goes away, as after `| head`, the save may or may not finish. FILE is then as
+it was, or complete, and never partial. A save that was stopped can leave a hidden file beside FILE,
+named like `.FILE.….saving~`. You can delete it, and the next save to FILE does.
+
 Take care, since the command gives no warning of these:
 - Saving over the replayed file keeps only the scans that are saved. With `--scans` or `--cut`, the
   rest are gone.
@@ -195,8 +199,9 @@ Of the command, once it has read its options (`main`, `run` and `compare`):
 - Reading and writing recordings. A slow model checks the reader on damaged ones, and generated
   scans read back as they were written. Simulated drives are saved, and replay to the same report.
 - That the right scans reach the file, and that it's the old one or the new one after a bad
-  recording, a failed write, a kill or a power cut. A slow model checks cuts of random scans and of
-  drives.
+  recording, a failed write, a closed pipe, a kill or a power cut. A slow model checks cuts of
+  random scans and of drives.
+- That `--cut` refuses at the start whatever a plain `--save` does.
 - The simulation, and reading the options, including the exit code for a wrong one.
 - Each answer from C is checked on every call: its evidence is in range, its map has the same size
   and center as the new one, and the ray tracer's hits are exactly the ends of the rays that hit. If
