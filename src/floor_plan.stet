@@ -47,10 +47,6 @@ pub fn FloorPlan.new(map: Snapshot) -> FloorPlan {
 
   var room = every_cell_of(map.view)
   for index, evidence in map.cells {
-    invariant every bit: Size {
-      if room.has(bit) { is_a_cell(map.view, bit) }
-    }
-
     invariant every center: Cell {
       if map.view.has(center) {
         room.has(bit_of(map.view, center)) == every cell: Cell {
@@ -99,10 +95,6 @@ fn take_up_room(edit room: BitSet, view: View, obstacle: Cell) {
 
   nearby = footprint(obstacle)
   for at, cell in nearby {
-    invariant every bit: Size {
-      if room.has(bit) { (old room).has(bit) }
-    }
-
     invariant every center: Cell {
       if view.has(center) {
         room.has(bit_of(view, center))

@@ -235,7 +235,6 @@ fn shortest_blocked_crossing(gap: [Cell], open: FloorPlan, closed: FloorPlan) ->
   } by {
     cells = crossing.cells
     prove every at in 1..cells.size - 1 { gap.has(cells[at]) }
-    prove mouths.has(cells[0]) and mouths.has(cells[cells.size - 1])
   }
 
   crossings.shortest_blocked(mouths, region, closed)

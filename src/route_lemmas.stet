@@ -115,19 +115,11 @@ pub proof fn stays_put(steps: Int, map: Snapshot, start: Cell) {
   is_a_route([start], start, start, cell => has_room(map, cell))
 }
 
-pub proof fn is_the_shortest(steps: Int, map: Snapshot, start: Cell, end: Cell) {
-  require can_drive_within(steps, map, start, end)
-    and not can_drive_within(steps - 1, map, start, end)
-  claim is_shortest(steps, map, start, end)
-}
-
 proof fn is_within(steps: Int, cells: [Cell], map: Snapshot, start: Cell, end: Cell) {
   require is_route(cells, map, start, end) and cells.size - 1 <= steps
   claim can_drive_within(steps, map, start, end) and can_drive_within(steps, map, end, start)
 
-  is_a_route(cells, start, end, cell => has_room(map, cell))
   leads_back(cells, start, end, cell => has_room(map, cell))
-  is_a_route(cells.reversed(), end, start, cell => has_room(map, cell))
 }
 
 pub proof fn drives_back(steps: Int, map: Snapshot, start: Cell, end: Cell) {
@@ -139,14 +131,6 @@ pub proof fn drives_back(steps: Int, map: Snapshot, start: Cell, end: Cell) {
     }
   } by {
     is_within(steps, route.cells, map, start, end)
-  }
-
-  prove every route: Route {
-    if is_route(route.cells, map, end, start) and route.cells.size - 1 <= steps {
-      can_drive_within(steps, map, start, end)
-    }
-  } by {
-    is_within(steps, route.cells, map, end, start)
   }
 }
 
@@ -165,7 +149,6 @@ pub proof fn adds_up(map: Snapshot, start: Cell, steps: Int, middle: Cell, more:
       }
     } by {
       leads_on(first.cells, second.cells, start, middle, end, cell => has_room(map, cell))
-      is_within(steps + more, first.cells + second.cells[1..], map, start, end)
     }
   }
 }
@@ -192,7 +175,6 @@ pub proof fn meets_on_the_way(map: Snapshot, start: Cell, steps: Int, end: Cell,
       can_drive_within(steps + more, map, start, end)
     }
   } by {
-    drives_back(more, map, end, middle)
     adds_up(map, start, steps, middle, more, end)
   }
 
@@ -266,9 +248,7 @@ proof fn ends_within(steps: Int, cells: [Cell], map: Snapshot, start: Cell, end:
   decreases cells.size
   claim can_drive_within(steps, map, start, end)
 
-  if cells.size == 1 {
-    stays_put(steps, map, start)
-  } else {
+  if cells.size > 1 {
     ends_within(steps, cells[..cells.size - 1], map, start, cells[cells.size - 2])
     arrives_from_a_neighbor(steps, map, start, end)
   }

@@ -135,7 +135,6 @@ proof fn goes_round_by_the_start(
         survey.through.steps_to.get(end) is some(steps) and steps < offset + cells.size
       }
     } by {
-      route_lemmas.leads_on(lead_in.cells, cells, start, mouth, end, cell => region.has(cell))
       misses_no_route(survey.through, lead_in.cells + cells[1..], end, cell => region.has(cell))
     }
 

@@ -18,7 +18,6 @@ pub fn fewest_steps(map: Snapshot, trips: [Trip]) -> Map<Trip, Int?> {
 
   plan = FloorPlan.new(map)
   for done, trip in trips {
-    invariant every earlier in trips[..done] { lengths.has(earlier) }
     invariant every known, steps in lengths { is_shortest(steps, map, known.start, known.end) }
 
     if lengths.has(trip) { continue }
@@ -59,17 +58,14 @@ fn search(plan: FloorPlan, trip: Trip) -> Outcome {
 
   var wave = Wave.new(trip.start, plan), other = Wave.new(trip.end, plan)
   loop {
-    invariant wave.is_exact(plan) and other.is_exact(plan)
     invariant (wave.start == trip.start and other.start == trip.end)
       or (wave.start == trip.end and other.start == trip.start)
     invariant not can_drive_within(wave.steps + other.steps - 1, plan.map, trip.start, trip.end)
+
+    // They hadn't met before `wave` last spread, so only its frontier has to be looked at.
     invariant can_only_meet_at_frontier(wave, other, plan)
 
-    proof route_lemmas.drives_back(wave.steps + other.steps, plan.map, trip.start, trip.end)
-    if wave.has_met(other, proof_only(plan)) {
-      proof route_lemmas.is_the_shortest(wave.steps + other.steps, plan.map, trip.start, trip.end)
-      return :met(wave.steps + other.steps)
-    }
+    if wave.has_met(other, proof_only(plan)) { return :met(wave.steps + other.steps) }
 
     if wave.frontier.is_empty() {
       proof has_filled_its_room(wave, plan)
@@ -187,10 +183,6 @@ fn take_neighbors(frontier: [Size], edit ahead: BitSet) -> List<Size> {
   for done, from in frontier {
     invariant every bit: Size {
       ahead.has(bit) == ((old ahead).has(bit) and not touches(frontier[..done], bit))
-    }
-
-    invariant every bit: Size {
-      taken.has(bit) == ((old ahead).has(bit) and not ahead.has(bit))
     }
 
     move_bit(from - row_bits, edit ahead, edit taken)
