@@ -126,6 +126,8 @@ then ends with the number of such scans. If neither map has room, that isn't fla
 | src/grid.stet, evidence.stet | The new grid |
 | src/trial.stet, maps.stet | Feeding both maps, and comparing them |
 | src/passages.stet, floor_plan.stet, flood.stet | Finding passages |
+| src/crossings.stet, surveys.stet | Finding a gap's shortest blocked crossing |
+| src/trips.stet | Measuring the ways round |
 | src/stranding.stet | Whether only one map has room for the robot |
 | src/routes.stet, route_lemmas.stet | What the claims mean by a route, and facts for their proofs |
 | src/report.stet, drawing.stet | What's printed |
@@ -150,9 +152,9 @@ Of the new map, at every size, for a move of any length, and through each whole 
 
 The C code works out which of the map's cells each ray passes through, and that's only tested.
 
-Of the comparison, for any two maps (`Maps.differences`, `passages.find` and `only_map_with_room`).
-A gap is a patch where the robot fits on just one map. "Flagged" means that a passage or a stranded
-robot is found. Drawing it is only tested.
+Of the comparison, for any two maps (`Maps.differences`, `passages.find`, `passages.ways_round` and
+`only_map_with_room`). A gap is a patch where the robot fits on just one map. "Flagged" means that a
+passage or a stranded robot is found. Drawing it is only tested.
 - It lists exactly the cells that differ.
 - If the robot could drive between two places on one map but not on the other, and both have room
   for it at those places, a passage is flagged on the map that has the route.
@@ -190,8 +192,11 @@ Of the command, once it has read its options (`main`, `run` and `compare`):
   scrolls, fades, scans and clearings, and the patched one with the new grid on large maps and whole
   drives. So it's only tested that the maps agree with `--patched`, with or without clearing.
 - That a gap is flagged just once, with exactly its cells, and with the shortest blocked route that
-  stays in or beside it. A slow model checks those on random maps of up to 22 by 22 cells, anywhere
-  in the world, and on three scans of a drive.
+  stays in or beside it, and which route that is when there's a tie. A slow model checks those on
+  random maps of up to 22 by 22 cells, anywhere in the world, on random steps along walls, and on
+  three scans of a drive.
+- That long railings and steps take seconds, whether they're straight, slanted, bent or curved, and
+  in the open or in a hall.
 - All that's printed: the drawings, the summary, the example above, and which passages are drawn or
   left out as repeats. On random walls and on drives, every passage is drawn, or goes over the same
   ground as one that was. On random maps, a slow model checks when a stranded robot is reported,
@@ -207,8 +212,28 @@ Of the command, once it has read its options (`main`, `run` and `compare`):
   and center as the new one, and the ray tracer's hits are exactly the ends of the rays that hit. If
   not, the program stops.
 
+## How long it takes
 A scan takes about 0.3 ms at the default size, and about 0.1 s at the largest, 4,096 cells a side.
 A recording can ask for much more. 10,000 rays of full length take 0.2 s and 10 MB at the default
 size, and 3.5 s and 730 MB at the largest. Finding a cut of N scans runs N × (N + 1) / 2 scans, so
 5,050 at worst. That's about a second for scans like the simulation's, nearly two minutes on the
 largest map, and hours if the scans are the largest too.
+
+Long railings and steps add to that. In these, a railing has a post every 2 cells, and the old map
+loses every tenth. A step runs along a wall, and the old map loses all of it. They were timed on a
+slower machine than the runs above, and `--patched` shows what the rays alone take there.
+
+| Shape | Scans | `--size` | Time | With `--patched` |
+|-|-|-|-|-|
+| A railing of 4,000 cells | 1 | 4096 | 4.6 s | 0.5 s |
+| A railing of 1,000 cells | 50 | 1001 | 1.6 s | 1.3 s |
+| A step of 2,000 cells | 1 | 2049 | 1.9 s | 1.3 s |
+| A step of 500 cells | 100 | 501 | 7.7 s | 5.9 s |
+| A diagonal railing, 3,700 cells across | 1 | 4096 | 8.4 s | 0.3 s |
+| A ring of railing, 4,000 cells across, with one gate | 1 | 4096 | 21 s | 1.7 s |
+| A step all round a square hall, 4,000 cells a side | 8 | 4096 | 122 s | 20 s |
+
+The last two are the slowest shapes that are known. Each passage that's drawn takes a search for its
+way round, and in the ring, hundreds of those cover much of the map. A step's time grows with the
+square of its unbroken length, and comes again with every scan. The hall's is seen half a wall at a
+time, and reaches 16,000 cells.
