@@ -25,8 +25,8 @@ breaks rule 2, unless it's patched.
 12. Clearing the footprint changes no cell but those under the robot, and only happens with
     `--clear-footprint`.
 13. With `--patched`, the maps agree in every cell, whether or not the footprint is cleared.
-14. If the report's reader goes away, as after `| head`, the file that's being saved is as it was, or
-    complete. It's never partial.
+14. If the report's reader goes away, as after `| head`, the file that's being saved is as it was,
+    or complete. It's never partial.
 
 ## Other rules
 - Each scan scrolls the map to the robot, then fades it, and then adds the rays.

@@ -1,6 +1,6 @@
 #!/bin/sh
-# Saves with the built program, $PROGRAM, when nobody is reading its report. The file has to be as it
-# was, or complete.
+# Saves with the built program, $PROGRAM, when nobody is reading its report. The file has to be as
+# it was, or complete.
 set -eu
 . "$(dirname "$0")/helpers.sh"
 

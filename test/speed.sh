@@ -27,7 +27,7 @@ expect_report '142622350 33826718'
 railing 500 50 | expect_exit_within 30 3 --replay - --size 1001
 expect_report '1500449320 2070244'
 
-# The lowest of five beams hits a step, and the others wear it off the old map on their way to a wall.
+# The lowest of five beams hits a step, and the other four wear it off the old map.
 step() {
   awk -v L="$1" -v S="$2" 'BEGIN {
     while (S--) {
