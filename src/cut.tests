@@ -71,7 +71,7 @@ test "a robot that was stranded has to be again, on the same map" {
   expect stranded.include(Blockages.on(sketch("...\n...\n...")))
 }
 
-// The slow model follows the ticket's words.
+// The slow model follows README.md's account of a cut, and shares no code with cut.stet.
 fn maps_after(scans: [Scan], side: Side, settings: Settings) -> Maps {
   var trial = Trial.new(View { center: origin, side }, settings)
   scans.map(scan => trial.feed(scan))[scans.size - 1]
