@@ -2,18 +2,14 @@ import random
 import ./drive { Drive }
 import ./geometry { Cell }
 import ./scan { Ray }
+import ./shorthand { cell_near, hit, miss }
 import ./sketches { sketch }
 import ./slow_routes { room_on }
 
 const origin = Cell { x: 0, y: 0 }
 
-fn hits(x: Int, y: Int, count: Int) -> List<Ray> {
-  List.filled(count, Ray { end: Cell { x, y }, is_hit: true })
-}
-
-fn misses(x: Int, y: Int, count: Int) -> List<Ray> {
-  List.filled(count, Ray { end: Cell { x, y }, is_hit: false })
-}
+fn hits(x: Int, y: Int, count: Int) -> List<Ray> { List.filled(count, hit(x, y)) }
+fn misses(x: Int, y: Int, count: Int) -> List<Ray> { List.filled(count, miss(x, y)) }
 
 fn parked(rays: List<Ray>) -> Scan { Scan { robot: origin, rays } }
 
@@ -108,19 +104,15 @@ fn slow_cut(scans: [Scan], side: Side, settings: Settings) -> Cut {
   :not_enough
 }
 
-fn cell_within(reach: Int, edit rng: random.Rng) -> Cell {
-  Cell { x: rng.below(2 * reach + 1) - reach, y: rng.below(2 * reach + 1) - reach }
-}
-
 // Each scan hits a few cells, and the old module loses some of those.
 fn random_scan(edit rng: random.Rng) -> Scan {
   var rays = List<Ray>()
   for _ in 0..rng.below(3) {
-    post = cell_within(5, edit rng)
+    post = cell_near(origin, 5, edit rng)
     rays += hits(post.x, post.y, 1) + misses(post.x, post.y, 3 * rng.below(2))
   }
 
-  Scan { robot: cell_within(1, edit rng), rays }
+  Scan { robot: cell_near(origin, 1, edit rng), rays }
 }
 
 test "random scans are cut as the slow model says" (seed: Int) {

@@ -1,8 +1,7 @@
 import ./evidence { Evidence }
 import ./flood { Flood }
+import ./shorthand { cell }
 import ./sketches { sketch }
-
-fn cell(x: Int, y: Int) -> Cell { Cell { x, y } }
 
 // A map with a wall across its middle, and unknown cells around it.
 fn plan_with_wall(wall: Str) -> FloorPlan {

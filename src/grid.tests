@@ -1,4 +1,4 @@
-fn cell(x: Int, y: Int) -> Cell { Cell { x, y } }
+import ./shorthand { cell }
 
 // A 5 by 5 grid around (0, 0), in which every cell has different evidence, and none is unknown.
 fn numbered_grid() -> Grid {

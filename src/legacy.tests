@@ -3,10 +3,7 @@
 import random
 import ./grid { Grid }
 import ./scan { Ray }
-
-fn cell(x: Int, y: Int) -> Cell { Cell { x, y } }
-fn hit(x: Int, y: Int) -> Ray { Ray { end: cell(x, y), is_hit: true } }
-fn miss(x: Int, y: Int) -> Ray { Ray { end: cell(x, y), is_hit: false } }
+import ./shorthand { cell, cell_near, hit, miss }
 
 // These tests' rays are short, so none of them leaves this view.
 fn whole_trace(scan: Scan) -> Trace { Legacy.trace(scan, View { center: scan.robot, side: 4096 }) }
@@ -169,11 +166,6 @@ test "each module agrees with a plain map after every step" (side: SmallSide, st
     expect model.matches(grid.snapshot())
     expect patched.snapshot() == grid.snapshot()
   }
-}
-
-// A cell within some distance of another, each way.
-fn cell_near(center: Cell, reach: Int, edit rng: random.Rng) -> Cell {
-  cell(center.x - reach + rng.below(2 * reach + 1), center.y - reach + rng.below(2 * reach + 1))
 }
 
 // The plain map is too slow at these sizes, so the proved grid stands in for it.

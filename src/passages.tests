@@ -3,12 +3,11 @@ import random
 import ./drive { Drive }
 import ./evidence { Evidence }
 import ./geometry { View }
+import ./shorthand { cell }
 import ./sketches { sketch }
 import ./slow_routes { Crossing, beside, crossings_of, distances, parts_of, room_on, route_of }
 import ./snapshot { Snapshot }
 import ./trial { Settings, Trial }
-
-fn cell(x: Int, y: Int) -> Cell { Cell { x, y } }
 
 // Maps whose only marks are in row 3.
 fn maps_with_wall(wall: Str) -> Maps {
@@ -116,7 +115,7 @@ fn check_is_real(passage: Passage, way_round: Int?, open: Set<Cell>, closed: Set
 
 // Maps of any size up to 22, anywhere in the world, with posts, and walls that have holes. An
 // obstacle has any strength, and some are on only one map.
-fn random_maps(seed: Int) -> Maps {
+fn random_walls_and_posts(seed: Int) -> Maps {
   var rng = random.new(seed)
   side = 1 + rng.below(22)
   spread = [10, 999_999_900][rng.below(2)]
@@ -147,11 +146,11 @@ fn random_maps(seed: Int) -> Maps {
 }
 
 test "the passages on random maps are the model's" (seed: Int) {
-  _ = check_against_model(random_maps(seed))
+  _ = check_against_model(random_walls_and_posts(seed))
 }
 
 test "random maps have crossings that are cut off, and some on each side of the limit" {
-  crossings = List.filled_by(40, seed => random_maps(seed)).flat_map(check_against_model)
+  crossings = List.filled_by(40, seed => random_walls_and_posts(seed)).flat_map(check_against_model)
   extra_steps = crossings.map(crossing => crossing.extra_steps)
   expect extra_steps.has(none) and extra_steps.has(12) and extra_steps.has(14)
 }

@@ -1,4 +1,5 @@
 import system { FakeDisk, FakeStdin }
+import ./shorthand { cell, hit, miss }
 
 with Stdin = FakeStdin.new([]), Fs, Disk, FileInfo, FileControl = FakeDisk.new()
 
@@ -12,10 +13,6 @@ fn scans_in(text: [u8]) -> List<Scan> {
   Fs.files["drive"] = copy text
   read_all("drive")
 }
-
-fn cell(x: Int, y: Int) -> Cell { Cell { x, y } }
-fn hit(x: Int, y: Int) -> Ray { Ray { end: cell(x, y), is_hit: true } }
-fn miss(x: Int, y: Int) -> Ray { Ray { end: cell(x, y), is_hit: false } }
 
 test "scans and their rays are read in order, however they're laid out" {
   text = each(

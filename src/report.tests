@@ -242,7 +242,7 @@ test "a stranded robot is drawn again after a scan that didn't strand it on that
 }
 
 // Maps of this size with a few obstacles, each of which is on one map or on both.
-fn random_maps(side: Int, edit rng: random.Rng) -> Maps {
+fn random_clutter(side: Int, edit rng: random.Rng) -> Maps {
   marks = "#NOn+?......................"
   rows = List.filled_by(side, _ => {
     var row = ""
@@ -257,7 +257,7 @@ test "I'm told that no route would be blocked only if none would be" (seed: Int)
   var rng = random.new(seed), report = Report.new(), is_blocked = false
   side = 1 + rng.below(7)
   for _ in 0..4 {
-    maps = random_maps(side, edit rng)
+    maps = random_clutter(side, edit rng)
     robot = maps.view().center
     if room_on(maps.old_map).has(robot) != room_on(maps.new_map).has(robot) { is_blocked = true }
     if not passages.find(maps).is_empty() { is_blocked = true }
@@ -272,7 +272,7 @@ test "a stranded robot is drawn and counted as the slow model says" (seed: Int) 
   var rng = random.new(seed), report = Report.new(), previous = "", stranded = 0, blocked = 0
   side = 1 + rng.below(7)
   for scan in 1..=8 {
-    maps = random_maps(side, edit rng)
+    maps = random_clutter(side, edit rng)
     robot = maps.view().center
     on_old = room_on(maps.old_map).has(robot)
     on_new = room_on(maps.new_map).has(robot)

@@ -1,6 +1,7 @@
 import ./drive { Drive }
 import ./geometry { Cell }
 import ./scan { Ray }
+import ./shorthand { cell, hit, miss }
 
 test "both maps follow the robot, fade, and then take the scan" {
   start = Cell { x: 0, y: 0 }
@@ -31,10 +32,6 @@ test "on a drive, the new map shows every hit, and never has less evidence than 
 
   expect hits_lost > 0  // Otherwise the drive wouldn't put the rule to the test.
 }
-
-fn cell(x: Int, y: Int) -> Cell { Cell { x, y } }
-fn hit(x: Int, y: Int) -> Ray { Ray { end: cell(x, y), is_hit: true } }
-fn miss(x: Int, y: Int) -> Ray { Ray { end: cell(x, y), is_hit: false } }
 
 fn clearing_trial(side: Int, is_patched: Bool) -> Trial {
   Trial.new(View { center: cell(0, 0), side }, Settings { is_patched, clears_footprint: true })
