@@ -3,7 +3,7 @@ import ./drive { Drive }
 import ./geometry { Cell }
 import ./scan { Ray }
 import ./shorthand { cell_near, hit, miss }
-import ./sketches { sketch }
+import ./sketches { maps_with_wall, sketch }
 import ./slow_routes { room_on }
 
 const origin = Cell { x: 0, y: 0 }
@@ -47,17 +47,17 @@ test "a cut is described with commas, as the summary is" {
   expect Cut.not_enough.describe() == "Nothing was saved: the last 100 scans aren't enough."
 }
 
-fn on_wall(wall: Str) -> Blockages {
-  floor = "...........\n"
-  Blockages.on(sketch("{floor.repeat(2)}{wall}\n{floor.repeat(8)}"))
-}
-
 test "each passage has to be there again, on the same map and ground, and there may be more" {
-  expect on_wall("#.N.###.N.#").include(on_wall("#.N.#######"))
-  expect on_wall("#.NN.######").include(on_wall("#.N.#######"))
-  expect not on_wall("#.N.#######").include(on_wall("#.N.###.N.#"))
-  expect not on_wall(each("#.O.#######", "##.N.######")).include(on_wall("#.N.#######"))
-  expect not on_wall("#.NNNNNNN.#").include(on_wall("#######.N.#"))
+  (found, wanted, is_included) = each(
+    ("#.N.###.N.#", "#.N.#######", true),
+    ("#.NN.######", "#.N.#######", true),
+    ("#.N.#######", "#.N.###.N.#", false),
+    ("#.O.#######", "#.N.#######", false),
+    ("##.N.######", "#.N.#######", false),
+    ("#.NNNNNNN.#", "#######.N.#", false),
+  )
+  blockages = Blockages.on(maps_with_wall(found))
+  expect blockages.include(Blockages.on(maps_with_wall(wanted))) == is_included
 }
 
 test "a robot that was stranded has to be again, on the same map" {

@@ -1,6 +1,6 @@
 import random
 import ./passages { find }
-import ./sketches { sketch }
+import ./sketches { maps_with_wall, sketch }
 
 test "the maps are drawn side by side, with each difference marked" {
   maps = sketch("#N?\n..+\nO..")
@@ -23,8 +23,7 @@ test "the maps are drawn side by side, with each difference marked" {
 test "the robot doesn't hide a difference" { expect whole_maps(sketch("N")).contains("|o|  |X|") }
 
 test "a close-up shows five cells on each side of the route, or up to the map's edge" {
-  floor = "...............\n"
-  maps = sketch("{floor.repeat(3)}########.O.####\n{floor.repeat(11)}")
+  maps = maps_with_wall("########.O.####", row: 3)
   expect close_up(maps, find(maps)[0]) == """
     old: blocked              new: open
     +----------------------+  +----------------------+

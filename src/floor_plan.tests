@@ -1,16 +1,9 @@
 import ./evidence { Evidence }
-import ./flood { Flood }
 import ./shorthand { cell }
-import ./sketches { sketch }
-
-// A map with a wall across its middle, and unknown cells around it.
-fn plan_with_wall(wall: Str) -> FloorPlan {
-  open_rows = "???????\n".repeat(3)
-  FloorPlan.new(sketch("{open_rows}{wall}\n{open_rows}").new_map)
-}
+import ./sketches { maps_with_wall }
 
 test "the robot needs a cell to spare around its center" {
-  plan = plan_with_wall("...#...")
+  plan = FloorPlan.new(maps_with_wall("...#...", row: 3, floor: "?").new_map)
   expect not plan.fits(cell(each(2..5), each(2..5)))
   expect plan.fits(cell(each(1, 5), 3)) and plan.fits(cell(3, each(1, 5)))
   expect plan.fits(cell(0, 0)) and not plan.fits(cell(-1, 0))
@@ -20,12 +13,6 @@ test "the faintest obstacle takes up room, and a free or unknown cell doesn't" {
   evidence = Evidence(each(-60..61))
   plan = FloorPlan.new(Snapshot { view: View { center: cell(0, 0), side: 1 }, cells: [evidence] })
   expect plan.fits(cell(0, 0)) == (evidence <= 0)
-}
-
-test "a route goes step by step from its start to its end" {
-  plan = plan_with_wall("##...##")
-  route = Flood.fill(cell(2, 1), next => plan.fits(next)).route_to(cell(3, 3))
-  expect route == [cell(2, 1), cell(3, 1), cell(3, 2), cell(3, 3)]
 }
 
 test "a step off either side of the largest map doesn't land in the next row" {

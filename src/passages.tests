@@ -4,30 +4,22 @@ import ./drive { Drive }
 import ./evidence { Evidence }
 import ./geometry { View }
 import ./shorthand { cell }
-import ./sketches { sketch }
+import ./sketches { maps_with_wall, sketch }
 import ./slow_routes { Crossing, beside, crossings_of, distances, parts_of, room_on, route_of }
 import ./snapshot { Snapshot }
 import ./trial { Settings, Trial }
 
-// Maps whose only marks are in row 3.
-fn maps_with_wall(wall: Str) -> Maps {
-  sketch(
-    List
-      .filled_by(wall.size, y => if y == 3 { copy wall } else { ".".repeat(wall.size) })
-      .join("\n")
-  )
-}
-
 test "a doorway that only one map closes is a passage on the other" {
   (wall, open_on) =
     each(("##.N.##", Version.old_map), ("##.n.##", Version.old_map), ("##.O.##", Version.new_map))
-  [passage] = find(maps_with_wall(wall)) else panic("expected one passage")
-  expect passage.open_on == open_on and ways_round([passage], maps_with_wall(wall)) == [none]
+  maps = maps_with_wall(wall, row: 3)
+  [passage] = find(maps) else panic("expected one passage")
+  expect passage.open_on == open_on and ways_round([passage], maps) == [none]
   expect passage.route == List.filled_by(5, step => cell(3, 1 + step))
 }
 
 test "every passage is found, whichever map has it" {
-  expect find(maps_with_wall("#.N.####.O.####.N.#"))
+  expect find(maps_with_wall("#.N.####.O.####.N.#", row: 3))
       .map(passage => (passage.open_on, passage.route[0].x))
     == [(Version.old_map, 2), (Version.old_map, 16), (Version.new_map, 9)]
 }
@@ -39,20 +31,20 @@ test "differences that block no route aren't passages" {
     "#N...##",  // The doorway is narrower, but still wide enough.
     "...N...",  // The robot can step round it.
   )
-  expect find(maps_with_wall(wall)).is_empty()
+  expect find(maps_with_wall(wall, row: 3)).is_empty()
 }
 
 // Two routes between the same cells always differ by an even number of steps. So these ways round,
 // which are 12 and 14 steps longer, are the nearest on each side of the limit.
 test "a way round counts as a blockage once it's over 12 steps longer" {
-  expect find(maps_with_wall("#.N.###...##")).is_empty()
-  maps = maps_with_wall("#.N.####...#")
+  expect find(maps_with_wall("#.N.###...##", row: 3)).is_empty()
+  maps = maps_with_wall("#.N.####...#", row: 3)
   expect ways_round(find(maps), maps) == [18]
 }
 
 test "the route that's shown is the shortest of those that are blocked" {
   // The robot can cross this doorway straight, in 4 steps, or from corner to corner, in 6.
-  [passage] = find(maps_with_wall("#.NNN.#")) else panic("expected one passage")
+  [passage] = find(maps_with_wall("#.NNN.#", row: 3)) else panic("expected one passage")
   expect passage.route == List.filled_by(5, step => cell(passage.route[0].x, 1 + step))
 }
 

@@ -1,17 +1,15 @@
 import random
 import ./drive { Drive }
 import ./geometry { Cell, View }
-import ./sketches { sketch }
+import ./sketches { maps_with_wall, sketch }
 import ./slow_routes { room_on }
 import ./snapshot { Snapshot }
 import ./trial { Settings, Trial }
 
-fn maps_with_wall(wall: Str) -> Maps { sketch(".....\n?....\n{wall}\n.....\n.....") }
-
 test "a passage is drawn on the map that leaves it open, after a robot that's stranded in it" {
   var report = Report.new()
   _ = report.add(maps_with_wall("#+###"))
-  expect report.add(maps_with_wall("#.N.#")).join("\n") == """
+  expect report.add(sketch(".....\n?....\n#.N.#\n.....\n.....")).join("\n") == """
     Scan 2: only the old map has room for the robot where it stands, at (2, 2).
     old: open     new: blocked
     +----------+  +----------+
@@ -64,12 +62,6 @@ test "a passage is drawn again only if it changes maps, or has been out of view"
   expect headlines(report.add(doorway))[0].contains("only the old map")
 }
 
-// Maps with a wall across row 2, and room for a passage at each end of it.
-fn maps_with_long_wall(wall: Str) -> Maps {
-  floor = "...........\n"
-  sketch("{floor.repeat(2)}{wall}\n{floor.repeat(8)}")
-}
-
 // The first line of what's said about each passage that's drawn.
 fn headlines(paragraphs: [Text]) -> List<Text> {
   paragraphs.filter(text => text.contains("passage open")).map(text => copy text.lines()[0])
@@ -78,35 +70,35 @@ fn headlines(paragraphs: [Text]) -> List<Text> {
 test "a passage that was drawn before doesn't hide a new one in the same scan" {
   (first_wall, second_x) = each(("#.N.#######", 8), ("#######.N.#", 2))
   var report = Report.new()
-  expect headlines(report.add(maps_with_long_wall(first_wall))).size == 1
-  expect headlines(report.add(maps_with_long_wall("#.N.###.N.#")))
+  expect headlines(report.add(maps_with_wall(first_wall))).size == 1
+  expect headlines(report.add(maps_with_wall("#.N.###.N.#")))
     == ["Scan 2: only the old map leaves a passage open, from ({second_x}, 0) to ({second_x}, 4)."]
   expect report.summary().ends_with("after 2 scans. 2 passages are drawn above.")
 }
 
 test "two new passages are both drawn, and their scan is counted once" {
   var report = Report.new()
-  expect headlines(report.add(maps_with_long_wall("#.N.###.N.#"))).size == 2
+  expect headlines(report.add(maps_with_wall("#.N.###.N.#"))).size == 2
   expect report.summary().ends_with("after 1 scan. 2 passages are drawn above.")
 }
 
 test "a passage whose edge has shifted isn't drawn again, but its scan is counted" {
   var report = Report.new()
-  expect headlines(report.add(maps_with_long_wall("#.NN.######"))).size == 1
+  expect headlines(report.add(maps_with_wall("#.NN.######"))).size == 1
   shifted = each("#.NNN.#####", "##.NN.#####", ".NN.#######", "##.N.######")
-  expect report.add(maps_with_long_wall(shifted)).is_empty()
+  expect report.add(maps_with_wall(shifted)).is_empty()
   expect report.summary().ends_with("after 2 scans. 1 passage is drawn above.")
 }
 
 test "a passage with a way round says how long that is" {
   var report = Report.new()
-  expect report.add(maps_with_long_wall("#.N.#####.."))
+  expect report.add(maps_with_wall("#.N.#####.."))
     .any(text => text.ends_with("It takes 4 steps. On the new map, the way round takes 20."))
 }
 
 test "the first difference is drawn whole, with a legend and every cell that differs" {
   var report = Report.new()
-  expect report.add(maps_with_wall("+##O#")) == [
+  expect report.add(sketch(".....\n?....\n+##O#\n.....\n.....")) == [
     "Scan 1: the maps first differ, in 2 cells. The robot is at (2, 2).",
     """
       old      new
@@ -138,15 +130,15 @@ test "a passage that closes and opens again in view isn't drawn again" {
 
 test "a passage in another place is drawn, even if its gap reaches one that was" {
   var report = Report.new()
-  expect headlines(report.add(maps_with_long_wall("#######.N.#"))).size == 1
-  expect headlines(report.add(maps_with_long_wall("#.NNNNNNN.#")))
+  expect headlines(report.add(maps_with_wall("#######.N.#"))).size == 1
+  expect headlines(report.add(maps_with_wall("#.NNNNNNN.#")))
     == ["Scan 2: only the old map leaves a passage open, from (2, 0) to (2, 4)."]
 }
 
 test "a passage with a gap of its own is drawn, even right beside one that was" {
   var report = Report.new()
-  expect headlines(report.add(maps_with_long_wall("#.N.#######"))).size == 1
-  expect headlines(report.add(maps_with_long_wall("##.N.######"))).size == 1
+  expect headlines(report.add(maps_with_wall("#.N.#######"))).size == 1
+  expect headlines(report.add(maps_with_wall("##.N.######"))).size == 1
 }
 
 // The cells that the robot covers as it drives a route.
@@ -192,7 +184,7 @@ fn random_wall(edit rng: random.Rng) -> Text {
 
 test "every passage is shown, however the holes in a wall come and go" (seed: Int) {
   var rng = random.new(seed)
-  check_every_passage_is_shown(List.filled_by(6, _ => maps_with_long_wall(random_wall(edit rng))))
+  check_every_passage_is_shown(List.filled_by(6, _ => maps_with_wall(random_wall(edit rng))))
 }
 
 test "every passage on a drive is shown" {

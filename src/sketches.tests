@@ -26,3 +26,10 @@ pub fn sketch(text: Str) -> Maps {
     new_map: Snapshot { view, cells: pairs.map(pair => pair.1) },
   }
 }
+
+// Maps as wide as the wall, which runs along one row. Every other cell has the floor's mark.
+pub fn maps_with_wall(wall: Str, row: Int = 2, floor: Str = ".") -> Maps {
+  var rows = List.filled(wall.size, floor.repeat(wall.size))
+  rows[row] = copy wall
+  sketch(rows.join("\n"))
+}

@@ -1,20 +1,14 @@
 import random
 import ./evidence { Evidence }
 import ./geometry { View }
-import ./sketches { sketch }
+import ./sketches { maps_with_wall }
 import ./slow_routes { distances, room_on }
 
-// The steps from the top of a map to the bottom, past a wall across its middle.
-fn steps_past(wall: Str) -> Int? {
-  open_rows = "???????\n".repeat(3)
-  trip = Trip { start: Cell { x: 3, y: 0 }, end: Cell { x: 3, y: 6 } }
-  fewest_steps(sketch("{open_rows}{wall}\n{open_rows}").new_map, [trip])[trip]
-}
-
 test "the robot gets through a doorway of three cells, but not one of two" {
-  expect steps_past("##...##") == 6
-  expect steps_past("...####") == 10
-  expect steps_past("##..###") is none
+  (wall, steps) = each(("##...##", some(6)), ("...####", some(10)), ("##..###", none))
+  map = maps_with_wall(wall, row: 3, floor: "?").new_map
+  top_to_bottom = Trip { start: Cell { x: 3, y: 0 }, end: Cell { x: 3, y: 6 } }
+  expect fewest_steps(map, [top_to_bottom])[top_to_bottom] == steps
 }
 
 test "trips among random posts take the slow model's steps" (seed: Int) {
