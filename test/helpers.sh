@@ -12,10 +12,6 @@ expect_exit() {
   fi
 }
 
-expect_text() {
-  grep -qF -- "$2" "$1" || { echo "expected '$2' in $1, but got: $(cat "$1")"; exit 1; }
-}
-
 # The same, but the program is killed after this many seconds of processor time. Unlike the clock's
 # time, that depends little on what else is running.
 expect_exit_within() (
@@ -23,3 +19,8 @@ expect_exit_within() (
   shift
   expect_exit "$@"
 )
+
+# Checks that the file $1 contains the text $2.
+expect_text() {
+  grep -qF -- "$2" "$1" || { echo "expected '$2' in $1, but got: $(cat "$1")"; exit 1; }
+}

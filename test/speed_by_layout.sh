@@ -1,5 +1,5 @@
 #!/bin/sh
-# Whatever the shape of a long barrier, the built program, $PROGRAM, gets through it in seconds.
+# However a long barrier is laid out, the built program, $PROGRAM, gets through it in seconds.
 set -eu
 . "$(dirname "$0")/helpers.sh"
 
