@@ -4,67 +4,76 @@ import system { FakeDisk, FakeEnv, FakeLog, FakeStdin, FakeStdout }
 with Env = FakeEnv.new(), Log = FakeLog.new(), Stdout, Console = FakeStdout.new()
 with Stdin = FakeStdin.new([]), Fs, Disk, FileInfo, FileControl = FakeDisk.new()
 
+// Runs main afresh, and returns its exit code. What it printed is then in Stdout.out.
+fn exit_code_of(arguments: Str) -> u8 {
+  Env.arguments = arguments.words().map(word => copy word)
+  Stdout.out = []
+  Log.lines = []
+  main()
+}
+
+fn write_file(name: Str, text: Str) { Fs.files[name] = copy text.bytes }
+
+fn read_file(name: Str) -> Text? { Fs.files.get(name)?.utf8_lossy() }
+
+fn was_logged(text: Str) -> Bool { Log.lines.any(line => line.contains(text)) }
+
+// All that was printed, but for the drawings, their legend and blank lines.
+fn printed_words() -> Text {
+  paragraphs = Stdout.out.utf8_lossy().trim().split_text("\n\n").map(text => copy text)
+  paragraphs.filter(text => not text.has('|') and not text.starts_with("@ robot")).join("\n")
+}
+
 test "the patched old module agrees with the new grid for a whole drive" {
-  Env.arguments = [
-    "--patched",
-    "--scans",
-    "60",
-    "--size",
-    each("1", "8", "37"),
-    "--seed",
-    each("2", "-3"),
-  ]
-  expect main() == 0 and Stdout.out == "The maps agreed in every cell, for 60 scans.\n"
+  expect exit_code_of("--patched --scans 60 --size {each(1, 8, 37)} --seed {each(2, -3)}") == 0
+  expect Stdout.out == "The maps agreed in every cell, for 60 scans.\n"
 }
 
 test "the first difference is reported once" {
-  Env.arguments = ["--scans", "3"]
-  expect main() == 1 and Stdout.out.starts_with("Scan 1: the maps first differ")
+  expect exit_code_of("--scans 3") == 1 and Stdout.out.starts_with("Scan 1: the maps first differ")
   expect Stdout.out.utf8_lossy().count("first differ") == 1
 }
 
 test "a number that's out of range is refused" {
-  Env.arguments = [each("--size=0", "--size=4097", "--scans=0", "--seed=x")]
-  expect main() == 2 and Stdout.out == ""
+  option = each("--size=0", "--size=4097", "--scans=0", "--seed=x")
+  expect exit_code_of(option) == 2 and Stdout.out == ""
 }
 
 test "a passage that only one map leaves open is drawn, and sets the exit code" {
-  Env.arguments = ["--scans", "20"]
-  expect main() == 3
+  expect exit_code_of("--scans 20") == 3
   expect Stdout.out.contains("Scan 19: only the old map leaves a passage open")
   expect Stdout.out.contains("old: open") and Stdout.out.ends_with("1 passage is drawn above.\n")
 }
 
 test "a report that couldn't be written is an error, whatever the maps showed" {
   // These would exit with 3, 1 and 0.
-  Env.arguments =
-    each("--scans=20", "--scans=3", "--scans=3 --patched").words().map(word => copy word)
+  arguments = each("--scans=20", "--scans=3", "--scans=3 --patched")
   Stdout.lost = true
-  expect main() == 101 and Log.lines.any(line => line.contains("output was lost"))
-}
-
-// Runs main, and returns what that run printed.
-fn output_of(arguments: List<Text>) -> Text {
-  Env.arguments = arguments
-  Stdout.out = []
-  _ = main()
-  Stdout.out.utf8_lossy()
+  expect exit_code_of(arguments) == 101 and was_logged("output was lost")
 }
 
 test "--seed chooses the drive, and is 1 by default" {
-  outputs = ["1", "2", "-1", "4294967297"].map(seed => output_of(["--scans=3", "--seed={seed}"]))
-  expect Set.of(outputs).size == 4
-  expect output_of(["--scans=3"]) == outputs[0]
+  var reports = List<Text>()
+  for seed in [1, 2, -1, 4294967297] {
+    _ = exit_code_of("--scans=3 --seed={seed}")
+    reports.push(Stdout.out.utf8_lossy())
+  }
+
+  expect Set.of(reports).size == 4
+  expect exit_code_of("--scans=3") == 1 and Stdout.out == reports[0]
 }
 
 test "a wall that the old map has lost is drawn, though it's near an earlier passage" {
-  expect output_of(["--seed=15", "--scans=98"])
-    .contains("Scan 98: only the old map leaves a passage open, from (-26, -22) to (-22, -22).")
+  expect exit_code_of("--seed=15 --scans=98") == 3
+  expect Stdout.out.contains(
+    "Scan 98: only the old map leaves a passage open, from (-26, -22) to (-22, -22)."
+  )
 }
 
 test "--size sets the width and height of the maps, and is 37 by default" {
   size = each(24, 37, 38, 100)
-  lines = output_of(if size == 37 { ["--scans=1"] } else { ["--scans=1", "--size={size}"] }).lines()
+  expect exit_code_of(if size == 37 { "--scans=1" } else { "--scans=1 --size={size}" }) == 1
+  lines = Stdout.out.utf8_lossy().lines()
   border = "+{"-".repeat(size)}+"
   expect lines[3] == "{border}  {border}" and lines[4 + size] == lines[3]
 }
@@ -76,9 +85,9 @@ test "README.md's example is what a drive with no options prints" {
   indented = "Scan 98:{example.cut_text("\n\n`@` is the robot").0}"
   expect indented.lines().size == 19
 
-  output = output_of([])
-  expect output.contains("\n\n{indented.replace("\n    ", "\n")}\n\n")
-  expect output.ends_with("""
+  expect exit_code_of("") == 3
+  expect Stdout.out.contains("\n\n{indented.replace("\n    ", "\n")}\n\n")
+  expect Stdout.out.ends_with("""
     The maps differed after 200 of 200 scans, in up to 43 cells.
     A difference would block a route after 45 scans. 14 passages are drawn above.
 
@@ -86,8 +95,7 @@ test "README.md's example is what a drive with no options prints" {
 }
 
 test "an obstacle under the robot on just one map blocks a route" {
-  Env.arguments = ["--seed", "49", "--scans", "28"]
-  expect main() == 3
+  expect exit_code_of("--seed 49 --scans 28") == 3
   expect Stdout.out == """
     Scan 1: the maps first differ, in 14 cells. The robot is at (0, 1).
 
@@ -177,8 +185,7 @@ test "an obstacle under the robot on just one map blocks a route" {
 }
 
 test "a drive that ends before the robot is stranded isn't flagged" {
-  Env.arguments = ["--seed", "49", "--scans", "27", "--size", "5"]
-  expect main() == 1
+  expect exit_code_of("--seed 49 --scans 27 --size 5") == 1
   expect Stdout.out == """
     Scan 21: the maps first differ, in 1 cell. The robot is at (0, 11).
 
@@ -205,8 +212,7 @@ test "a drive that ends before the robot is stranded isn't flagged" {
 }
 
 test "a robot that's stranded twice is drawn twice, and each scan is counted" {
-  Env.arguments = ["--seed", "49", "--scans", "60", "--size", "5"]
-  expect main() == 3
+  expect exit_code_of("--seed 49 --scans 60 --size 5") == 3
   expect Stdout.out == """
     Scan 21: the maps first differ, in 1 cell. The robot is at (0, 11).
 
@@ -256,8 +262,7 @@ test "a robot that's stranded twice is drawn twice, and each scan is counted" {
 }
 
 test "a robot that's still stranded at the next scan isn't drawn again" {
-  Env.arguments = ["--seed", "56", "--scans", "59", "--size", "7"]
-  expect main() == 3
+  expect exit_code_of("--seed 56 --scans 59 --size 7") == 3
   expect Stdout.out == """
     Scan 10: the maps first differ, in 1 cell. The robot is at (0, 5).
 
@@ -300,8 +305,7 @@ test "a robot that's still stranded at the next scan isn't drawn again" {
 }
 
 test "a stranded robot is drawn after the first differing maps" {
-  Env.arguments = ["--seed", "52", "--scans", "7", "--size", "4"]
-  expect main() == 3
+  expect exit_code_of("--seed 52 --scans 7 --size 4") == 3
   expect Stdout.out == """
     Scan 7: the maps first differ, in 1 cell. The robot is at (0, 4).
 
@@ -338,8 +342,7 @@ test "a stranded robot is drawn after the first differing maps" {
 }
 
 test "a stranded robot is drawn before its scan's passages, and the scan counts once" {
-  Env.arguments = ["--seed", "64", "--scans", "41", "--size", "7"]
-  expect main() == 3
+  expect exit_code_of("--seed 64 --scans 41 --size 7") == 3
   expect Stdout.out == """
     Scan 10: the maps first differ, in 1 cell. The robot is at (0, 5).
 
@@ -396,22 +399,9 @@ test "a stranded robot is drawn before its scan's passages, and the scan counts 
 }
 
 test "the patched old module never strands the robot" {
-  Env.arguments = ["--seed", "49", "--scans", "60", "--patched"]
-  expect main() == 0
+  expect exit_code_of("--seed 49 --scans 60 --patched") == 0
   expect Stdout.out == "The maps agreed in every cell, for 60 scans.\n"
 }
-
-// Runs main afresh, and returns its exit code.
-fn exit_code_of(arguments: Str) -> u8 {
-  Env.arguments = arguments.words().map(word => copy word)
-  Stdout.out = []
-  Log.lines = []
-  main()
-}
-
-fn write_file(name: Str, text: Str) { Fs.files[name] = copy text.bytes }
-
-fn was_logged(text: Str) -> Bool { Log.lines.any(line => line.contains(text)) }
 
 test "a recording is run in place of the simulation" {
   write_file(
@@ -499,8 +489,6 @@ test "the robot can jump between the corners of the world" {
   expect exit_code_of("--replay - --size {each(3, 8, 37)}") == 3
   expect Stdout.out.ends_with("Only one map had room for the robot after 5 scans.\n")
 }
-
-fn read_file(name: Str) -> Text? { Fs.files.get(name)?.utf8_lossy() }
 
 const seed_49_report = """
   Scan 9: the maps first differ, in 1 cell. The robot is at (0, 5).
@@ -1063,12 +1051,6 @@ test "a cut is judged with the footprint cleared, and doesn't store the option" 
 test "what the sensor has just hit still strands the robot when the footprint is cleared" {
   expect exit_code_of("--seed 49 --scans 28 --clear-footprint") == 3
   expect Stdout.out.contains("Scan 28: only the old map has room for the robot where it stands")
-}
-
-// All that was printed, but for the drawings, their legend and blank lines.
-fn printed_words() -> Text {
-  paragraphs = Stdout.out.utf8_lossy().trim().split_text("\n\n").map(text => copy text)
-  paragraphs.filter(text => not text.has('|') and not text.starts_with("@ robot")).join("\n")
 }
 
 test "each hole in a railing is a passage, with its own way round" {
