@@ -4,6 +4,13 @@ import system { FakeDisk, FakeEnv, FakeLog, FakeStdin, FakeStdout }
 with Env = FakeEnv.new(), Log = FakeLog.new(), Stdout, Console = FakeStdout.new()
 with Stdin = FakeStdin.new([]), Fs, Disk, FileInfo, FileControl = FakeDisk.new()
 
+// This is spelled out instead of sharing drawing.stet's, so that a slip there is caught.
+const legend = """
+  @ robot   # obstacle   . free   (blank) unknown   * route through a passage
+  Where the evidence differs:   X obstacle   o free   ? unknown
+  x grows to the right, and y downward.
+  """
+
 // Runs main afresh, and returns its exit code. What it printed is then in Stdout.out.
 fn exit_code_of(arguments: Str) -> u8 {
   Env.arguments = arguments.words().map(word => copy word)
@@ -140,9 +147,7 @@ test "an obstacle under the robot on just one map blocks a route" {
     |                                     |  |                                     |
     +-------------------------------------+  +-------------------------------------+
 
-    @ robot   # obstacle   . free   (blank) unknown   * route through a passage
-    Where the evidence differs:   X obstacle   o free   ? unknown
-    x grows to the right, and y downward.
+    {legend}
 
             cell   old   new
        (-5, -10)    44    60
@@ -198,9 +203,7 @@ test "a drive that ends before the robot is stranded isn't flagged" {
     |#....|  |#....|
     +-----+  +-----+
 
-    @ robot   # obstacle   . free   (blank) unknown   * route through a passage
-    Where the evidence differs:   X obstacle   o free   ? unknown
-    x grows to the right, and y downward.
+    {legend}
 
             cell   old   new
         (-2, 12)   -60    60
@@ -225,9 +228,7 @@ test "a robot that's stranded twice is drawn twice, and each scan is counted" {
     |#....|  |#....|
     +-----+  +-----+
 
-    @ robot   # obstacle   . free   (blank) unknown   * route through a passage
-    Where the evidence differs:   X obstacle   o free   ? unknown
-    x grows to the right, and y downward.
+    {legend}
 
             cell   old   new
         (-2, 12)   -60    60
@@ -277,9 +278,7 @@ test "a robot that's still stranded at the next scan isn't drawn again" {
     |#.....X|  |#.....X|
     +-------+  +-------+
 
-    @ robot   # obstacle   . free   (blank) unknown   * route through a passage
-    Where the evidence differs:   X obstacle   o free   ? unknown
-    x grows to the right, and y downward.
+    {legend}
 
             cell   old   new
           (3, 8)    20    60
@@ -317,9 +316,7 @@ test "a stranded robot is drawn after the first differing maps" {
     |...o|  |...X|
     +----+  +----+
 
-    @ robot   # obstacle   . free   (blank) unknown   * route through a passage
-    Where the evidence differs:   X obstacle   o free   ? unknown
-    x grows to the right, and y downward.
+    {legend}
 
             cell   old   new
           (1, 5)   -16    40
@@ -357,9 +354,7 @@ test "a stranded robot is drawn before its scan's passages, and the scan counts 
     |#.....X|  |#.....X|
     +-------+  +-------+
 
-    @ robot   # obstacle   . free   (blank) unknown   * route through a passage
-    Where the evidence differs:   X obstacle   o free   ? unknown
-    x grows to the right, and y downward.
+    {legend}
 
             cell   old   new
           (3, 8)    28    60
@@ -423,9 +418,7 @@ test "a recording is run in place of the simulation" {
     |       |  |       |
     +-------+  +-------+
 
-    @ robot   # obstacle   . free   (blank) unknown   * route through a passage
-    Where the evidence differs:   X obstacle   o free   ? unknown
-    x grows to the right, and y downward.
+    {legend}
 
             cell   old   new
           (3, 0)    12    20
@@ -504,9 +497,7 @@ const seed_49_report = """
   |X.....#|  |X.....#|
   +-------+  +-------+
 
-  @ robot   # obstacle   . free   (blank) unknown   * route through a passage
-  Where the evidence differs:   X obstacle   o free   ? unknown
-  x grows to the right, and y downward.
+  {legend}
 
           cell   old   new
        (-3, 8)    20    60
@@ -606,9 +597,7 @@ test "a drive is cut down over its own recording, and the cut shows the stranded
     |  .....|  |  .....|
     +-------+  +-------+
 
-    @ robot   # obstacle   . free   (blank) unknown   * route through a passage
-    Where the evidence differs:   X obstacle   o free   ? unknown
-    x grows to the right, and y downward.
+    {legend}
 
             cell   old   new
         (-2, 13)   -60    60
@@ -686,9 +675,7 @@ test "a cut goes back as far as its passage needs, though the last scan didn't d
     |         |  |         |
     +---------+  +---------+
 
-    @ robot   # obstacle   . free   (blank) unknown   * route through a passage
-    Where the evidence differs:   X obstacle   o free   ? unknown
-    x grows to the right, and y downward.
+    {legend}
 
             cell   old   new
          (0, -2)    -4    20
@@ -745,9 +732,7 @@ test "nothing is saved if the last scan blocks no route, and the exit code is th
     |     |  |     |
     +-----+  +-----+
 
-    @ robot   # obstacle   . free   (blank) unknown   * route through a passage
-    Where the evidence differs:   X obstacle   o free   ? unknown
-    x grows to the right, and y downward.
+    {legend}
 
             cell   old   new
           (2, 0)    12    20
@@ -826,9 +811,7 @@ test "--clear-footprint clears a leftover that the robot drives onto" {
     |       |  |       |
     +-------+  +-------+
 
-    @ robot   # obstacle   . free   (blank) unknown   * route through a passage
-    Where the evidence differs:   X obstacle   o free   ? unknown
-    x grows to the right, and y downward.
+    {legend}
 
             cell   old   new
           (2, 0)    -4    20
@@ -855,9 +838,7 @@ test "a drive whose only blocked route is a leftover under the robot has none on
     |X......|  |X......|
     +-------+  +-------+
 
-    @ robot   # obstacle   . free   (blank) unknown   * route through a passage
-    Where the evidence differs:   X obstacle   o free   ? unknown
-    x grows to the right, and y downward.
+    {legend}
 
             cell   old   new
          (-8, 3)    28    60
@@ -892,9 +873,7 @@ test "cleared cells that the robot has left take 60 scans to fade" {
     |         |  |         |
     +---------+  +---------+
 
-    @ robot   # obstacle   . free   (blank) unknown   * route through a passage
-    Where the evidence differs:   X obstacle   o free   ? unknown
-    x grows to the right, and y downward.
+    {legend}
 
             cell   old   new
           (5, 0)    12    20
@@ -927,9 +906,7 @@ test "the ground that the robot crossed between scans isn't cleared" {
     |            |  |            |
     +------------+  +------------+
 
-    @ robot   # obstacle   . free   (blank) unknown   * route through a passage
-    Where the evidence differs:   X obstacle   o free   ? unknown
-    x grows to the right, and y downward.
+    {legend}
 
             cell   old   new
          (4, -3)    12    20
@@ -989,9 +966,7 @@ test "a cut is judged with the footprint cleared, and doesn't store the option" 
     |    .    |  |    .    |
     +---------+  +---------+
 
-    @ robot   # obstacle   . free   (blank) unknown   * route through a passage
-    Where the evidence differs:   X obstacle   o free   ? unknown
-    x grows to the right, and y downward.
+    {legend}
 
             cell   old   new
          (0, -2)    -4    20
@@ -1035,9 +1010,7 @@ test "a cut is judged with the footprint cleared, and doesn't store the option" 
     |         |  |         |
     +---------+  +---------+
 
-    @ robot   # obstacle   . free   (blank) unknown   * route through a passage
-    Where the evidence differs:   X obstacle   o free   ? unknown
-    x grows to the right, and y downward.
+    {legend}
 
             cell   old   new
          (0, -2)    -4    20
