@@ -1,49 +1,16 @@
 // These tests run the real main, with the real C code.
 import system { FakeDisk, FakeEnv, FakeLog, FakeStdin, FakeStdout }
+import ./end_to_end/command {
+  exit_code_of, legend, printed_words, read_file, was_logged, write_file,
+}
+import ./end_to_end/samples { seed_49_report, stranding_scan }
 
 with Env = FakeEnv.new(), Log = FakeLog.new(), Stdout, Console = FakeStdout.new()
 with Stdin = FakeStdin.new([]), Fs, Disk, FileInfo, FileControl = FakeDisk.new()
 
-// This is spelled out instead of sharing drawing.stet's, so that a slip there is caught.
-const legend = """
-  @ robot   # obstacle   . free   (blank) unknown   * route through a passage
-  Where the evidence differs:   X obstacle   o free   ? unknown
-  x grows to the right, and y downward.
-  """
-
-// Runs main afresh, and returns its exit code. What it printed is then in Stdout.out.
-fn exit_code_of(arguments: Str) -> u8 {
-  Env.arguments = arguments.words().map(word => copy word)
-  Stdout.out = []
-  Log.lines = []
-  main()
-}
-
-fn write_file(name: Str, text: Str) { Fs.files[name] = copy text.bytes }
-
-fn read_file(name: Str) -> Text? { Fs.files.get(name)?.utf8_lossy() }
-
-fn was_logged(text: Str) -> Bool { Log.lines.any(line => line.contains(text)) }
-
-// All that was printed, but for the drawings, their legend and blank lines.
-fn printed_words() -> Text {
-  paragraphs = Stdout.out.utf8_lossy().trim().split_text("\n\n").map(text => copy text)
-  paragraphs.filter(text => not text.has('|') and not text.starts_with("@ robot")).join("\n")
-}
-
-test "the patched old module agrees with the new grid for a whole drive" {
-  expect exit_code_of("--patched --scans 60 --size {each(1, 8, 37)} --seed {each(2, -3)}") == 0
-  expect Stdout.out == "The maps agreed in every cell, for 60 scans.\n"
-}
-
 test "the first difference is reported once" {
   expect exit_code_of("--scans 3") == 1 and Stdout.out.starts_with("Scan 1: the maps first differ")
   expect Stdout.out.utf8_lossy().count("first differ") == 1
-}
-
-test "a number that's out of range is refused" {
-  option = each("--size=0", "--size=4097", "--scans=0", "--seed=x")
-  expect exit_code_of(option) == 2 and Stdout.out == ""
 }
 
 test "a passage that only one map leaves open is drawn, and sets the exit code" {
@@ -59,30 +26,11 @@ test "a report that couldn't be written is an error, whatever the maps showed" {
   expect exit_code_of(arguments) == 101 and was_logged("output was lost")
 }
 
-test "--seed chooses the drive, and is 1 by default" {
-  var reports = List<Text>()
-  for seed in [1, 2, -1, 4294967297] {
-    _ = exit_code_of("--scans=3 --seed={seed}")
-    reports.push(Stdout.out.utf8_lossy())
-  }
-
-  expect Set.of(reports).size == 4
-  expect exit_code_of("--scans=3") == 1 and Stdout.out == reports[0]
-}
-
 test "a wall that the old map has lost is drawn, though it's near an earlier passage" {
   expect exit_code_of("--seed=15 --scans=98") == 3
   expect Stdout.out.contains(
     "Scan 98: only the old map leaves a passage open, from (-26, -22) to (-22, -22)."
   )
-}
-
-test "--size sets the width and height of the maps, and is 37 by default" {
-  size = each(24, 37, 38, 100)
-  expect exit_code_of(if size == 37 { "--scans=1" } else { "--scans=1 --size={size}" }) == 1
-  lines = Stdout.out.utf8_lossy().lines()
-  border = "+{"-".repeat(size)}+"
-  expect lines[3] == "{border}  {border}" and lines[4 + size] == lines[3]
 }
 
 const readme: [u8] = embed "../README.md"
@@ -435,9 +383,6 @@ test "a recording is run to its end, even past 200 scans" {
   expect Stdout.out == "The maps agreed in every cell, for 204 scans.\n"
 }
 
-// The old module loses a hit beside the robot, which strands it.
-const stranding_scan = "scan 0 0\nhit 1 0\nmiss 2 0\nmiss 2 0\nmiss 2 0\n"
-
 test "--scans runs at most that many of a recording's scans" {
   (limit, exit_code, scans) = each((1, 0, "1 scan"), (2, 3, "2 scans"), (3, 3, "2 scans"))
   Stdin.input = concat(["scan 0 0\n", stranding_scan])
@@ -466,12 +411,6 @@ test "a recording that's unreadable or has no scans is refused" {
   expect exit_code_of("--replay {name}") == 2 and Stdout.out == "" and was_logged(message)
 }
 
-test "--seed is refused with --replay, even if it's the default" {
-  write_file("drive.txt", "scan 0 0\n")
-  expect exit_code_of("--replay drive.txt --seed {each(1, 2)}") == 2 and Stdout.out == ""
-  expect was_logged("--seed can't be given with --replay")
-}
-
 test "the robot can jump between the corners of the world" {
   for (x, y) in [(1, 1), (-1, -1), (1, -1), (-1, 1), (1, 1)] {
     (far_x, far_y) = (900_000_000 * x, 900_000_000 * y)
@@ -482,44 +421,6 @@ test "the robot can jump between the corners of the world" {
   expect exit_code_of("--replay - --size {each(3, 8, 37)}") == 3
   expect Stdout.out.ends_with("Only one map had room for the robot after 5 scans.\n")
 }
-
-const seed_49_report = """
-  Scan 9: the maps first differ, in 1 cell. The robot is at (0, 5).
-
-  old        new
-  +-------+  +-------+
-  |.......|  |.......|
-  |.......|  |.......|
-  |.......|  |.......|
-  |...@...|  |...@...|
-  |.......|  |.......|
-  |.......|  |.......|
-  |X.....#|  |X.....#|
-  +-------+  +-------+
-
-  {legend}
-
-          cell   old   new
-       (-3, 8)    20    60
-
-  Scan 28: only the old map has room for the robot where it stands, at (0, 12).
-
-  old: open         new: blocked
-  +--------------+  +--------------+
-  |. . . . . . . |  |. . . . . . . |
-  |. . . . . . . |  |. . . . . . . |
-  |. . . . . . . |  |. . . . . . . |
-  |. . . @ . . . |  |. . . @ . . . |
-  |. o o . . . . |  |. X X . . . . |
-  |. # # . . . . |  |. # # . . . . |
-  |  . . . . . . |  |  . . . . . . |
-  +--------------+  +--------------+
-
-  The maps differed after 20 of 28 scans, in up to 4 cells.
-  A difference would block a route after 1 scan. 0 passages are drawn above.
-  Only one map had room for the robot after 1 scan.
-
-  """
 
 test "a saved drive prints its report, and prints it again when it's replayed" {
   expect exit_code_of("--seed 49 --scans 28 --size 7 --save drive.txt") == 3
