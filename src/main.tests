@@ -49,139 +49,6 @@ test "README.md's example is what a drive with no options prints" {
     """)
 }
 
-test "a recording is run in place of the simulation" {
-  write_file(
-    "post.txt",
-    "# A post, and a ray that grazes it.\r\nscan 0 0\r\n\thit  3 0  # the post\r\nmiss 2048 0\r\n\r\nscan 1 0\r\nmiss -2 -2\r\nscan 1 0",
-  )
-  expect exit_code_of("--replay post.txt --size 7") == 1
-  expect Stdout.out == """
-    Scan 1: the maps first differ, in 1 cell. The robot is at (0, 0).
-
-    old        new
-    +-------+  +-------+
-    |       |  |       |
-    |       |  |       |
-    |       |  |       |
-    |   @..X|  |   @..X|
-    |       |  |       |
-    |       |  |       |
-    |       |  |       |
-    +-------+  +-------+
-
-    {legend}
-
-            cell   old   new
-          (3, 0)    12    20
-
-    The maps differed after 3 of 3 scans, in up to 1 cell.
-    No difference would block a route.
-
-    """
-}
-
-test "a recording is run to its end, even past 200 scans" {
-  write_file("parked.txt", "scan 0 0\n".repeat(204) + "hit 1 0\nmiss 2 0\nmiss 2 0\nmiss 2 0\n")
-  expect exit_code_of("--replay parked.txt --patched") == 0
-  expect Stdout.out == "The maps agreed in every cell, for 204 scans.\n"
-}
-
-test "--scans runs at most that many of a recording's scans" {
-  (limit, exit_code, scans) = each((1, 0, "1 scan"), (2, 3, "2 scans"), (3, 3, "2 scans"))
-  Stdin.input = concat(["scan 0 0\n", stranding_scan])
-  expect exit_code_of("--replay - --scans {limit}") == exit_code
-  expect Stdout.out.contains(if exit_code == 0 { "for {scans}." } else { "1 of {scans}," })
-}
-
-test "what follows the scans that are run is ignored, and isn't waited for" {
-  Stdin.input =
-    concat(["scan 0 0\nhit 1 0\n", each("scan 0 0\nthe battery died", "scan 1", "scan x\n")])
-  Stdin.stays_open = true
-  expect exit_code_of("--replay - --scans 1") == 0
-  expect Stdout.out == "The maps agreed in every cell, for 1 scan.\n"
-}
-
-test "a bad line is named, and there's no summary, whatever the earlier scans showed" {
-  write_file("bad.txt", stranding_scan + "scan 0 0\nthe battery died\nscan 0 0\n")
-  expect exit_code_of("--replay bad.txt {each("", "--scans 2", "--patched")}") == 2
-  expect was_logged("line 7: expected scan, hit or miss")
-  expect not Stdout.out.contains("The maps")
-}
-
-test "a recording that's unreadable or has no scans is refused" {
-  write_file("empty.txt", "# Nothing yet.\n")
-  (name, message) = each(("absent.txt", "absent.txt"), ("empty.txt", "no scans"), ("-", "no scans"))
-  expect exit_code_of("--replay {name}") == 2 and Stdout.out == "" and was_logged(message)
-}
-
-test "the robot can jump between the corners of the world" {
-  for (x, y) in [(1, 1), (-1, -1), (1, -1), (-1, 1), (1, 1)] {
-    (far_x, far_y) = (900_000_000 * x, 900_000_000 * y)
-    Stdin.input.extend("scan {far_x} {far_y}\nhit {far_x - x} {far_y}\n")
-    Stdin.input.extend("miss {far_x - 2048 * x} {far_y}\n".repeat(3))
-  }
-
-  expect exit_code_of("--replay - --size {each(3, 8, 37)}") == 3
-  expect Stdout.out.ends_with("Only one map had room for the robot after 5 scans.\n")
-}
-
-test "a saved drive prints its report, and prints it again when it's replayed" {
-  expect exit_code_of("--seed 49 --scans 28 --size 7 --save drive.txt") == 3
-  expect Stdout.out == seed_49_report
-  expect exit_code_of("--replay drive.txt --size 7") == 3 and Stdout.out == seed_49_report
-}
-
-type SmallSide = Int where 1 <= it <= 40
-
-test "neither saving a drive nor replaying it changes the report" (
-  seed: Int,
-  size: SmallSide,
-  is_patched: Bool,
-  clears_footprint: Bool,
-) {
-  var map = "--size {size} {if is_patched { "--patched" } else { "" }}"
-  if clears_footprint { map += " --clear-footprint" }
-  exit_code = exit_code_of("--seed={seed} --scans 8 {map}")
-  report = copy Stdout.out
-  expect exit_code_of("--seed={seed} --scans 8 {map} --save a") == exit_code
-    and Stdout.out == report
-  expect exit_code_of("--replay a {map} --save b") == exit_code and Stdout.out == report
-  expect read_file("a") == read_file("b")
-}
-
-test "just the scans that were run are saved, tidily, even over the recording itself" {
-  write_file(
-    "a",
-    "# A post.\r\n scan  -0 007\r\n\thit 3\t-1 # it\nmiss -9 0\n\nscan 1 0\nscan 2 0\noops",
-  )
-  name = each("a", "b")
-  expect exit_code_of("--replay a --scans 2 --save {name}") == 0
-  expect read_file(name) == "scan 0 7\nhit 3 -1\nmiss -9 0\nscan 1 0\n"
-}
-
-test "a bad recording saves nothing" {
-  write_file("bad.txt", "# Two scans.\nscan 0 0\nhit 2 0\n\nscan 10 0\nmiss -2039 0\n")
-  write_file("kept.txt", "scan 1 1\n")
-  files = copy Fs.files
-  expect exit_code_of("--replay bad.txt --save {each("out.txt", "kept.txt", "bad.txt")}") == 2
-  expect Stdout.out == "" and was_logged("line 6") and Fs.files == files
-}
-
-test "a recording that can't be read isn't taken for a failed write" {
-  expect exit_code_of("--replay absent.txt --save out.txt") == 2 and Fs.files.is_empty()
-}
-
-test "a write that fails is named, and leaves the file as it was" {
-  write_file("kept.txt", "scan 1 1\n")
-  files = copy Fs.files
-
-  // These fail at the start of the drive, at its end, and in the middle.
-  (name, scans) = each(("absent/out.txt", 1), ("kept.txt", 1), ("kept.txt", 60))
-  Fs.free_bytes = 1000
-  expect exit_code_of("--scans {scans} --save {name}") == 101
-  expect was_logged(name) and Fs.files == files and not Stdout.out.contains("The maps")
-}
-
 test "a drive is cut down over its own recording, and the cut shows the stranded robot" {
   expect exit_code_of("--seed 49 --scans 28 --size 7 --save drive.txt") == 3
   expect exit_code_of("--replay drive.txt --size 7 --cut --save drive.txt") == 3

@@ -1,7 +1,7 @@
 // These tests run the real main on a simulated machine, which kills it, cuts its power and fails
 // its disk at each file operation.
 import server/scenarios { check_all_or_nothing }
-import ./main
+import ../main
 
 const drive =
   "scan 5 5\nscan 0 0 # This strands the robot.\nhit 0 0\nmiss 0 0\nmiss 0 0\nmiss 0 0\n"
