@@ -24,6 +24,13 @@ const door = """
 
   """
 
+// Only the new map keeps the first scan's hits, and the later ones stop them from fading away.
+fn long_stranding(scans: Int) -> Text {
+  first = "scan 0 0\n{"hit 1 0\n".repeat(3)}{"miss 2 0\n".repeat(8)}"
+  top_up = "{"scan 0 0\n".repeat(20)}hit 1 0\n"
+  first + top_up.repeat(3) + "scan 0 0\n".repeat(scans - 61)
+}
+
 test "a drive is cut down over its own recording, and the cut shows the stranded robot" {
   expect exit_code_of("--seed 49 --scans 28 --size 7 --save drive.txt") == 3
   expect exit_code_of("--replay drive.txt --size 7 --cut --save drive.txt") == 3
@@ -277,16 +284,116 @@ test "nothing is saved if the last scan blocks no route, and the exit code is th
 }
 
 test "nothing is saved if the last 100 scans aren't enough" {
-  // Only the new map keeps the first scan's hits, and the later ones stop them from fading away.
-  first = "scan 0 0\n{"hit 1 0\n".repeat(3)}{"miss 2 0\n".repeat(8)}"
-  top_up = "{"scan 0 0\n".repeat(20)}hit 1 0\n"
-  write_file("a", first + top_up.repeat(3) + "scan 0 0\n".repeat(40))
+  write_file("a", long_stranding(101))
   files = copy Fs.files
   expect exit_code_of("--replay a --size 5 --cut --save a") == 3 and Fs.files == files
   expect Stdout.out.ends_with(" scans.\nNothing was saved: the last 100 scans aren't enough.\n")
 
   expect exit_code_of("--replay a --size 5 --scans 100 --cut --save a") == 3
   expect Stdout.out.ends_with(" scans.\nThe cut has 100 scans, from scan 1.\n")
+}
+
+test "a long recording is left as it was if its last 100 scans aren't enough" {
+  drive = "scan 0 0\n".repeat(1200) + long_stranding(101)
+  write_file("long.txt", drive)
+  expect exit_code_of("--replay long.txt --size 5 --cut --save long.txt") == 3
+  expect read_file("long.txt") == drive
+  expect Stdout.out == """
+    Scan 1201: the maps first differ, in 1 cell. The robot is at (0, 0).
+
+    old      new
+    +-----+  +-----+
+    |     |  |     |
+    |     |  |     |
+    |  @o.|  |  @X.|
+    |     |  |     |
+    |     |  |     |
+    +-----+  +-----+
+
+    {legend}
+
+            cell   old   new
+          (1, 0)    -4    60
+
+    Scan 1201: only the old map has room for the robot where it stands, at (0, 0).
+
+    old: open     new: blocked
+    +----------+  +----------+
+    |          |  |          |
+    |          |  |          |
+    |    @ o . |  |    @ X . |
+    |          |  |          |
+    |          |  |          |
+    +----------+  +----------+
+
+    Scan 1281: only the old map has room for the robot where it stands, at (0, 0).
+
+    old: open     new: blocked
+    +----------+  +----------+
+    |          |  |          |
+    |          |  |          |
+    |    @ ?   |  |    @ X   |
+    |          |  |          |
+    |          |  |          |
+    +----------+  +----------+
+
+    The maps differed after 101 of 1,301 scans, in up to 1 cell.
+    A difference would block a route after 41 scans. 0 passages are drawn above.
+    Only one map had room for the robot after 41 scans.
+    Nothing was saved: the last 100 scans aren't enough.
+
+    """
+}
+
+test "a cut can be the last 100 of the scans that were run from a long recording" {
+  write_file("long.txt", "scan 0 0\n".repeat(1200) + long_stranding(101))
+  expect exit_code_of("--replay long.txt --size 5 --scans 1300 --cut --save cut.txt") == 3
+  expect read_file("cut.txt") == long_stranding(100)
+  expect Stdout.out == """
+    Scan 1201: the maps first differ, in 1 cell. The robot is at (0, 0).
+
+    old      new
+    +-----+  +-----+
+    |     |  |     |
+    |     |  |     |
+    |  @o.|  |  @X.|
+    |     |  |     |
+    |     |  |     |
+    +-----+  +-----+
+
+    {legend}
+
+            cell   old   new
+          (1, 0)    -4    60
+
+    Scan 1201: only the old map has room for the robot where it stands, at (0, 0).
+
+    old: open     new: blocked
+    +----------+  +----------+
+    |          |  |          |
+    |          |  |          |
+    |    @ o . |  |    @ X . |
+    |          |  |          |
+    |          |  |          |
+    +----------+  +----------+
+
+    Scan 1281: only the old map has room for the robot where it stands, at (0, 0).
+
+    old: open     new: blocked
+    +----------+  +----------+
+    |          |  |          |
+    |          |  |          |
+    |    @ ?   |  |    @ X   |
+    |          |  |          |
+    |          |  |          |
+    +----------+  +----------+
+
+    The maps differed after 100 of 1,300 scans, in up to 1 cell.
+    A difference would block a route after 40 scans. 0 passages are drawn above.
+    Only one map had room for the robot after 40 scans.
+    The cut has 100 scans, from scan 1,201.
+
+    """
 }
 
 test "a patched drive has nothing to cut" {

@@ -36,6 +36,8 @@ test "a number that's out of range is refused" {
 
 test "--seed is refused with --replay, even if it's the default" {
   write_file("drive.txt", "scan 0 0\n")
-  expect exit_code_of("--replay drive.txt --seed {each(1, 2)}") == 2 and Stdout.out == ""
+  Stdin.input.extend("scan 0 0\n")
+  name = each("drive.txt", "-")
+  expect exit_code_of("--replay {name} --seed {each(1, 2)}") == 2 and Stdout.out == ""
   expect was_logged("--seed can't be given with --replay")
 }

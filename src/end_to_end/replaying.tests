@@ -76,6 +76,43 @@ test "a bad line is named, and there's no summary, whatever the earlier scans sh
   expect not Stdout.out.contains("The maps")
 }
 
+test "the scans before a bad line are still reported" {
+  first = "scan 0 0\nhit -1 0\nhit 1 0\nhit 1 0\n{"miss 2 0\n".repeat(5)}"
+  Stdin.input = concat([first, "scan 0 0\nhit 1 1 1\n"])
+  expect exit_code_of("--replay - --size 5") == 2 and was_logged("line 11")
+  expect Stdout.out == """
+    Scan 1: the maps first differ, in 1 cell. The robot is at (0, 0).
+
+    old      new
+    +-----+  +-----+
+    |     |  |     |
+    |     |  |     |
+    | #@?.|  | #@X.|
+    |     |  |     |
+    |     |  |     |
+    +-----+  +-----+
+
+    {legend}
+
+            cell   old   new
+          (1, 0)     0    40
+
+    Scan 1: only the old map leaves a passage open, from (1, -2) to (1, 2).
+    It takes 4 steps. On the new map, there's no way round.
+
+    old: open     new: blocked
+    +----------+  +----------+
+    |      *   |  |          |
+    |      *   |  |          |
+    |  # @ * . |  |  # @ X . |
+    |      *   |  |          |
+    |      *   |  |          |
+    +----------+  +----------+
+
+
+    """
+}
+
 test "a recording that's unreadable or has no scans is refused" {
   write_file("empty.txt", "# Nothing yet.\n")
   (name, message) = each(("absent.txt", "absent.txt"), ("empty.txt", "no scans"), ("-", "no scans"))
