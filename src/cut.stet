@@ -1,9 +1,10 @@
 // Cuts a drive down to the fewest final scans that show what its last scan shows.
+import ./blockages { Blockages, shows }
 import ./geometry { Side, View }
-import ./maps { Maps, Version }
-import ./passages { Passage, are_the_same }
+import ./maps { Maps }
+import ./passages
 import ./scan { Scan }
-import ./stranding { only_map_with_room, strands_robot }
+import ./stranding { strands_robot }
 import ./trial { Settings, Trial }
 
 const max_scans = 100
@@ -63,35 +64,10 @@ pub fn Ending.cut(self, settings: Settings) -> Cut {
 
   maps = @maps else panic("a drive has at least one scan")
   wanted = Blockages.on(maps)
-  if wanted.room_only_on is none and wanted.passages.is_empty() { return :nothing_blocked }
+  if not wanted.block_a_route() { return :nothing_blocked }
 
   count = fewest_scans(@scans, wanted, maps.view().side, settings) else return :not_enough
   :found(@last_number - count + 1, copy @scans.last_items(count))
-}
-
-// What a scan shows. If it stranded the robot, `room_only_on` is the map that had room.
-data Blockages { room_only_on: Version?, passages: List<Passage> }
-
-fn Blockages.on(maps: Maps) -> Blockages {
-  claim result.room_only_on == only_map_with_room(maps) and result.passages == passages.find(maps)
-
-  Blockages { room_only_on: only_map_with_room(maps), passages: passages.find(maps) }
-}
-
-// If the robot was stranded, it is on the same map, and each passage is there again. There may be
-// more besides.
-spec fn shows(found: Blockages, wanted: Blockages) -> Bool {
-  (if wanted.room_only_on is some(version) { found.room_only_on == version })
-    and every passage in wanted.passages {
-      any again in found.passages { are_the_same(again, passage) }
-    }
-}
-
-fn Blockages.include(self, wanted: Blockages) -> Bool {
-  claim result == shows(self, wanted)
-
-  (wanted.room_only_on is none or @room_only_on == wanted.room_only_on)
-    and wanted.passages.all(passage => @passages.any(found => found.is_same_as(passage)))
 }
 
 // One more scan can move a passage as well as bring it about, so every count is tried in turn.

@@ -3,7 +3,6 @@ import ./drive { Drive }
 import ./geometry { Cell }
 import ./scan { Ray }
 import ./shorthand { cell_near, hit, miss }
-import ./sketches { maps_with_wall, sketch }
 import ./slow_routes { room_on }
 
 const origin = Cell { x: 0, y: 0 }
@@ -45,26 +44,6 @@ test "a cut is described with commas, as the summary is" {
   expect Cut.found(1234, [parked([])]).describe() == "The cut has 1 scan, from scan 1,234."
   expect Cut.found(96, long_stranding(3)).describe() == "The cut has 3 scans, from scan 96."
   expect Cut.not_enough.describe() == "Nothing was saved: the last 100 scans aren't enough."
-}
-
-test "each passage has to be there again, on the same map and ground, and there may be more" {
-  (found, wanted, is_included) = each(
-    ("#.N.###.N.#", "#.N.#######", true),
-    ("#.NN.######", "#.N.#######", true),
-    ("#.N.#######", "#.N.###.N.#", false),
-    ("#.O.#######", "#.N.#######", false),
-    ("##.N.######", "#.N.#######", false),
-    ("#.NNNNNNN.#", "#######.N.#", false),
-  )
-  blockages = Blockages.on(maps_with_wall(found))
-  expect blockages.include(Blockages.on(maps_with_wall(wanted))) == is_included
-}
-
-test "a robot that was stranded has to be again, on the same map" {
-  stranded = Blockages.on(sketch("N..\n...\n..."))
-  expect Blockages.on(sketch("...\n...\n..N")).include(stranded)
-  expect not Blockages.on(sketch("{each("O", "#", ".")}..\n...\n...")).include(stranded)
-  expect stranded.include(Blockages.on(sketch("...\n...\n...")))
 }
 
 // The slow model follows README.md's account of a cut, and shares no code with cut.stet.

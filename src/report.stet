@@ -1,9 +1,10 @@
 // Decides what to say about each scan of a drive, and about the whole of it.
+import ./blockages { Blockages }
 import ./drawing
 import ./geometry { View }
 import ./maps { Maps, Version }
 import ./passages { Passage, may_be_flagged, must_be_flagged }
-import ./stranding { only_map_with_room, strands_robot }
+import ./stranding { strands_robot }
 
 // 2 is for a mistake in the command line or in a recording.
 pub table Verdict | exit_code: u8 {
@@ -52,8 +53,11 @@ pub fn Report.add(edit self, maps: Maps) -> List<Text> {
 
   @scans += 1
   @forget_outside(maps.view())
-  room_before = replace(edit @room_only_on, only_map_with_room(maps))
   differences = maps.differences()
+
+  // Maps that agree block nothing, and searching them takes a while if they're large.
+  found = if differences.is_empty() { Blockages {} } else { Blockages.on(maps) }
+  room_before = replace(edit @room_only_on, found.room_only_on)
   if differences.is_empty() { return [] }
 
   var paragraphs = List<Text>()
@@ -80,9 +84,8 @@ pub fn Report.add(edit self, maps: Maps) -> List<Text> {
     }
   }
 
-  found = passages.find(maps)
-  if @room_only_on is not none or not found.is_empty() { @blocking_scans += 1 }
-  paragraphs + @add_passages(maps, found)
+  if found.block_a_route() { @blocking_scans += 1 }
+  paragraphs + @add_passages(maps, found.passages)
 }
 
 fn Report.forget_outside(edit self, view: View) {
