@@ -1,9 +1,10 @@
 // Decides what to say about each scan of a drive, and about the whole of it.
 import ./blockages { Blockages }
 import ./drawing
-import ./geometry { View }
+import ./geometry { Cell }
 import ./maps { Maps, Version }
 import ./passages { Passage, may_be_flagged, must_be_flagged }
+import ./repeats { RepeatFilter }
 import ./stranding { strands_robot }
 
 // 2 is for a mistake in the command line or in a recording.
@@ -20,19 +21,14 @@ pub type Report {
   blocking_scans: Int = 0,  // These had a passage, or stranded the robot, or both.
   stranding_scans: Int = 0,
   passages_drawn: Int = 0,
-
-  // If the latest scan stranded the robot, this is the map that had room for it.
-  room_only_on: Version? = none,
-
-  // The passages that have been drawn, each with the part of its gap that has stayed in view.
-  drawn_in_view: List<Passage> = [],
+  repeats: RepeatFilter,
 }
   claim 0 <= @stranding_scans <= @blocking_scans <= @differing_scans <= @scans
 
 pub fn Report.new() -> Report {
   claim result.verdict() == :agree
 
-  Report {}
+  Report { repeats: RepeatFilter.new() }
 }
 
 // Takes the maps after the next scan, and returns the paragraphs to print about them.
@@ -51,64 +47,52 @@ pub fn Report.add(edit self, maps: Maps) -> List<Text> {
     before == :block_a_route or may_be_flagged(maps) or strands_robot(maps)
   }
 
-  @scans += 1
-  @forget_outside(maps.view())
   differences = maps.differences()
 
   // Maps that agree block nothing, and searching them takes a while if they're large.
   found = if differences.is_empty() { Blockages {} } else { Blockages.on(maps) }
-  room_before = replace(edit @room_only_on, found.room_only_on)
-  if differences.is_empty() { return [] }
+  fresh = @repeats.pick_new(found, maps.view())
+  is_first_difference = @verdict() == :agree and not differences.is_empty()
+
+  @scans += 1
+  if not differences.is_empty() { @differing_scans += 1 }
+  @most_differences = max(@most_differences, differences.size)
+  if found.block_a_route() { @blocking_scans += 1 }
+  if found.room_only_on is not none { @stranding_scans += 1 }
+  @passages_drawn += fresh.passages.size
 
   var paragraphs = List<Text>()
-  if @differing_scans == 0 {
-    paragraphs.push(
-      "Scan {@scans}: the maps first differ, in {cell_count(differences.size)}. The robot is at {maps.view().center}."
-    )
-    paragraphs.append([
-      drawing.whole_maps(maps),
-      drawing.legend,
-      drawing.evidence_table(maps, differences),
-    ])
+  if is_first_difference {
+    paragraphs += about_first_difference(@scans, maps, differences)
   }
 
-  @differing_scans += 1
-  @most_differences = max(@most_differences, differences.size)
-  if @room_only_on is some(open_on) {
-    @stranding_scans += 1
-    if open_on != room_before {
-      paragraphs.append([
-        "Scan {@scans}: only the {open_on.word} map has room for the robot where it stands, at {maps.view().center}.",
-        drawing.robot_close_up(maps, open_on),
-      ])
-    }
-  }
-
-  if found.block_a_route() { @blocking_scans += 1 }
-  paragraphs + @add_passages(maps, found.passages)
+  if fresh.room_only_on is some(open_on) { paragraphs += about_stranding(@scans, maps, open_on) }
+  paragraphs + about_passages(@scans, maps, fresh.passages)
 }
 
-fn Report.forget_outside(edit self, view: View) {
-  for edit passage in @drawn_in_view { passage.gap.retain(cell => view.has(cell)) }
-  @drawn_in_view.retain(passage => not passage.gap.is_empty())
+fn about_first_difference(scan_number: Int, maps: Maps, differences: [Cell]) -> List<Text> {
+  [
+    "Scan {scan_number}: the maps first differ, in {cell_count(differences.size)}. The robot is at {maps.view().center}.",
+    drawing.whole_maps(maps),
+    drawing.legend,
+    drawing.evidence_table(maps, differences),
+  ]
 }
 
-// Returns the paragraphs about those of the passages that haven't been drawn.
-fn Report.add_passages(edit self, maps: Maps, found: [Passage]) -> List<Text> {
+fn about_stranding(scan_number: Int, maps: Maps, open_on: Version) -> List<Text> {
+  [
+    "Scan {scan_number}: only the {open_on.word} map has room for the robot where it stands, at {maps.view().center}.",
+    drawing.robot_close_up(maps, open_on),
+  ]
+}
+
+fn about_passages(scan_number: Int, maps: Maps, to_draw: [Passage]) -> List<Text> {
   claim before describe(passage, way_round) { passage.has_way_round(way_round, maps) }
 
-  var to_draw = List<Passage>()
-  for passage in found {
-    if @drawn_in_view.any(earlier => passage.is_same_as(earlier)) { continue }
-    @drawn_in_view.push(passage)
-    to_draw.push(passage)
-  }
-
-  @passages_drawn += to_draw.size
   ways_round = passages.ways_round(to_draw, maps)
   var paragraphs = List<Text>()
   for at, passage in to_draw {
-    paragraphs.push("Scan {@scans}: {describe(passage, ways_round[at])}")
+    paragraphs.push("Scan {scan_number}: {describe(passage, ways_round[at])}")
     paragraphs.push(drawing.close_up(maps, passage))
   }
 
