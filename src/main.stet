@@ -8,9 +8,10 @@ import ./geometry { Cell, Side, View }
 import ./maps { Maps }
 import ./passages { may_be_flagged, must_be_flagged }
 import ./recording { BadRecording, Recording }
-import ./report { Report, Verdict }
+import ./report { Report }
 import ./routes { has_room }
 import ./scan { Scan }
+import ./tally { Verdict }
 import ./trial { Settings, Trial }
 
 // Shows a simulated or recorded drive to the old C obstacle grid and to the new wraparound one, and

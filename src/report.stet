@@ -6,29 +6,14 @@ import ./maps { Maps, Version }
 import ./passages { Passage, may_be_flagged, must_be_flagged }
 import ./repeats { RepeatFilter }
 import ./stranding { strands_robot }
+import ./tally { Tally, Verdict, cell_count }
 
-// 2 is for a mistake in the command line or in a recording.
-pub table Verdict | exit_code: u8 {
-  agree           | 0
-  differ          | 1
-  block_a_route   | 3
-}
-
-pub type Report {
-  scans: Int = 0,
-  differing_scans: Int = 0,
-  most_differences: Int = 0,
-  blocking_scans: Int = 0,  // These had a passage, or stranded the robot, or both.
-  stranding_scans: Int = 0,
-  passages_drawn: Int = 0,
-  repeats: RepeatFilter,
-}
-  claim 0 <= @stranding_scans <= @blocking_scans <= @differing_scans <= @scans
+pub type Report { tally: Tally, repeats: RepeatFilter }
 
 pub fn Report.new() -> Report {
   claim result.verdict() == :agree
 
-  Report { repeats: RepeatFilter.new() }
+  Report { tally: Tally.new(), repeats: RepeatFilter.new() }
 }
 
 // Takes the maps after the next scan, and returns the paragraphs to print about them.
@@ -53,21 +38,16 @@ pub fn Report.add(edit self, maps: Maps) -> List<Text> {
   found = if differences.is_empty() { Blockages {} } else { Blockages.on(maps) }
   fresh = @repeats.pick_new(found, maps.view())
   is_first_difference = @verdict() == :agree and not differences.is_empty()
+  @tally.add(differences.size, found, passages_drawn: fresh.passages.size)
 
-  @scans += 1
-  if not differences.is_empty() { @differing_scans += 1 }
-  @most_differences = max(@most_differences, differences.size)
-  if found.block_a_route() { @blocking_scans += 1 }
-  if found.room_only_on is not none { @stranding_scans += 1 }
-  @passages_drawn += fresh.passages.size
-
+  number = @tally.scans
   var paragraphs = List<Text>()
   if is_first_difference {
-    paragraphs += about_first_difference(@scans, maps, differences)
+    paragraphs += about_first_difference(number, maps, differences)
   }
 
-  if fresh.room_only_on is some(open_on) { paragraphs += about_stranding(@scans, maps, open_on) }
-  paragraphs + about_passages(@scans, maps, fresh.passages)
+  if fresh.room_only_on is some(open_on) { paragraphs += about_stranding(number, maps, open_on) }
+  paragraphs + about_passages(number, maps, fresh.passages)
 }
 
 fn about_first_difference(scan_number: Int, maps: Maps, differences: [Cell]) -> List<Text> {
@@ -113,29 +93,6 @@ fn describe(passage: Passage, way_round: Int?) -> Text {
     """
 }
 
-pub fn Report.verdict(self) -> Verdict {
-  if @blocking_scans > 0 { :block_a_route } else if @differing_scans > 0 { :differ } else { :agree }
-}
+pub fn Report.verdict(self) -> Verdict { @tally.verdict() }
 
-pub fn Report.summary(self) -> Text {
-  scans = @scans.with_noun("scan", "scans")
-  differed = "The maps differed after {@differing_scans.with_commas()} of {scans}, in up to {cell_count(@most_differences)}."
-  match @verdict() {
-    :agree => "The maps agreed in every cell, for {scans}."
-    :differ => "{differed}\nNo difference would block a route."
-    :block_a_route => {
-      blocked = @blocking_scans.with_noun("scan", "scans")
-      drawn = @passages_drawn.with_noun("passage is", "passages are")
-      var text =
-        "{differed}\nA difference would block a route after {blocked}. {drawn} drawn above."
-      if @stranding_scans > 0 {
-        stranded = @stranding_scans.with_noun("scan", "scans")
-        text.add("\nOnly one map had room for the robot after {stranded}.")
-      }
-
-      text
-    }
-  }
-}
-
-fn cell_count(count: Int) -> Text { count.with_noun("cell", "cells") }
+pub fn Report.summary(self) -> Text { @tally.summary() }
