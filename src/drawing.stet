@@ -20,10 +20,7 @@ type Area { left: Int, top: Int, right: Int, bottom: Int }
 pub fn whole_maps(maps: Maps) -> Text {
   view = maps.view()
   area = area_around([view.center], view.side, view)
-  side_by_side(
-    panel("old", area, cell => "{symbol(maps.old_map, maps.new_map, cell)}"),
-    panel("new", area, cell => "{symbol(maps.new_map, maps.old_map, cell)}"),
-  )
+  side_by_side(version => panel(version.word, area, cell => "{symbol(maps, version, cell)}"))
 }
 
 // Shows the passage's route on the map that leaves it open.
@@ -36,26 +33,14 @@ pub fn robot_close_up(maps: Maps, open_on: Version) -> Text {
   close_up_of(area_around([maps.view().center], margin, maps.view()), maps, open_on, route: [])
 }
 
-fn close_up_of(area: Area, maps: Maps, open_on: Version, route: [Cell]) -> Text {
-  side_by_side(
-    close_up_panel(:old_map, maps.old_map, maps.new_map, open_on, route, area),
-    close_up_panel(:new_map, maps.new_map, maps.old_map, open_on, route, area),
-  )
-}
-
 // There's room here to give each cell two columns, which makes it square.
-fn close_up_panel(
-  version: Version,
-  map: Snapshot,
-  other: Snapshot,
-  open_on: Version,
-  route: [Cell],
-  area: Area,
-) -> List<Text> {
-  is_open = version == open_on
-  title = "{version.word}: {if is_open { "open" } else { "blocked" }}"
-  panel(title, area, cell => {
-    if is_open and route.has(cell) { "* " } else { "{symbol(map, other, cell)} " }
+fn close_up_of(area: Area, maps: Maps, open_on: Version, route: [Cell]) -> Text {
+  side_by_side(version => {
+    is_open = version == open_on
+    title = "{version.word}: {if is_open { "open" } else { "blocked" }}"
+    panel(title, area, cell => {
+      if is_open and route.has(cell) { "* " } else { "{symbol(maps, version, cell)} " }
+    })
   })
 }
 
@@ -94,10 +79,10 @@ fn evidence_at(map: Snapshot, cell: Cell) -> Evidence {
 }
 
 // A difference is shown even in the robot's own cell.
-fn symbol(map: Snapshot, other: Snapshot, cell: Cell) -> Char {
-  evidence = evidence_at(map, cell)
-  differs = evidence != evidence_at(other, cell)
-  if cell == map.view.center and not differs { return '@' }
+fn symbol(maps: Maps, version: Version, cell: Cell) -> Char {
+  evidence = evidence_at(maps.get(version), cell)
+  differs = evidence != evidence_at(maps.get(version.other()), cell)
+  if cell == maps.view().center and not differs { return '@' }
   if is_obstacle(evidence) {
     return if differs { 'X' } else { '#' }
   }
@@ -122,6 +107,7 @@ fn panel(title: Str, area: Area, draw: fn(Cell) -> Text) -> List<Text> {
   [title.pad_end(border.size), border] + rows + [border]
 }
 
-fn side_by_side(left: [Text], right: [Text]) -> Text {
+fn side_by_side(panel_of: fn(Version) -> List<Text>) -> Text {
+  (left, right) = (panel_of(:old_map), panel_of(:new_map))
   List.filled_by(left.size, row => "{left[row]}  {right[row].trim_end()}").join("\n")
 }

@@ -4,9 +4,21 @@ import ./snapshot { Snapshot }
 
 pub data Maps { old_map: Snapshot, new_map: Snapshot } where old_map.view == new_map.view
 
-pub table Version | word: Str | other_word: Str {
-  old_map         | "old"     | "new"
-  new_map         | "new"     | "old"
+pub table Version | word: Str {
+  old_map         | "old"
+  new_map         | "new"
+}
+
+pub fn Version.other(self) -> Version {
+  if self == :old_map { :new_map } else { :old_map }
+}
+
+// Claims about the whole search name each map instead of calling this, so that a mix-up is caught.
+pub fn Maps.get(self, version: Version) -> read Snapshot {
+  match version {
+    :old_map => @old_map
+    :new_map => @new_map
+  }
 }
 
 pub fn Maps.view(self) -> View { @new_map.view }

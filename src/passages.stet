@@ -119,10 +119,8 @@ pub fn find(maps: Maps) -> List<Passage> {
   proof route_lemmas.is_cut_off_at_a_crossing(maps.old_map, maps.new_map)
   proof route_lemmas.is_cut_off_at_a_crossing(maps.new_map, maps.old_map)
   suspects = suspects_on(maps)
-  old_plan = FloorPlan.new(maps.old_map)
-  new_plan = FloorPlan.new(maps.new_map)
-  open_only_on(:old_map, old_plan, new_plan, suspects)
-    + open_only_on(:new_map, new_plan, old_plan, suspects)
+  plans = Plans.new(maps)
+  open_only_on(:old_map, plans, suspects) + open_only_on(:new_map, plans, suspects)
 }
 
 // For each passage, the steps between its route's ends on the other map, if that has any route.
@@ -131,12 +129,11 @@ pub fn ways_round(passages: [Passage], maps: Maps) -> List<Int?> {
   claim result.size == passages.size
   claim every at in 0..passages.size { passages[at].has_way_round(result[at], maps) }
 
-  on_new_map = fewest_steps(maps.new_map, trips_open_on(:old_map, passages))
-  on_old_map = fewest_steps(maps.old_map, trips_open_on(:new_map, passages))
-  passages.map(passage => match passage.open_on {
-    :old_map => on_new_map[passage.trip()]
-    :new_map => on_old_map[passage.trip()]
+  lengths = Map.of(Version.all, open_on => {
+    (open_on, fewest_steps(maps.get(open_on.other()), trips_open_on(open_on, passages)))
   })
+
+  passages.map(passage => lengths[passage.open_on][passage.trip()])
 }
 
 // This is exactly the shortest way round, on the map that blocks the passage.
@@ -162,22 +159,35 @@ fn suspects_on(maps: Maps) -> List<Cell> {
   maps.differences().flat_map(cell => footprint(cell))
 }
 
-fn open_only_on(
-  open_on: Version,
-  open: FloorPlan,
-  closed: FloorPlan,
-  suspects: [Cell],
-) -> List<Passage> {
+// Both maps' floor plans, which take too long to make more than once.
+data Plans { old_map: FloorPlan, new_map: FloorPlan }
+
+fn Plans.new(maps: Maps) -> Plans {
+  Plans { old_map: FloorPlan.new(maps.old_map), new_map: FloorPlan.new(maps.new_map) }
+}
+
+fn Plans.get(self, version: Version) -> read FloorPlan {
+  match version {
+    :old_map => @old_map
+    :new_map => @new_map
+  }
+}
+
+fn open_only_on(open_on: Version, plans: Plans, suspects: [Cell]) -> List<Passage> {
+  spec open_map = plans.get(open_on).map
+  spec closed_map = plans.get(open_on.other()).map
   proved require every cell: Cell {
-    if is_in_gap(cell, open, closed) { suspects.has(cell) }
+    if has_room(open_map, cell) != has_room(closed_map, cell) { suspects.has(cell) }
   }
 
   claim every passage in result {
-    passage.open_on == open_on and passage.is_real(open.map, closed.map)
+    passage.open_on == open_on and passage.is_real(open_map, closed_map)
   }
 
-  claim miss_no_crossing(result, open_on, open.map, closed.map)
+  claim miss_no_crossing(result, open_on, open_map, closed_map)
 
+  open = plans.get(open_on)
+  closed = plans.get(open_on.other())
   var passages = List<Passage>(), seen = Set<Cell>()
   for done, suspect in suspects {
     invariant every passage in passages {

@@ -89,7 +89,7 @@ fn describe(passage: Passage, way_round: Int?) -> Text {
 
   """
     only the {passage.open_on.word} map leaves a passage open, {ends}.
-    It takes {steps} steps. On the {passage.open_on.other_word} map, {otherwise}.
+    It takes {steps} steps. On the {passage.open_on.other().word} map, {otherwise}.
     """
 }
 
