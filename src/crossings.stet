@@ -5,47 +5,47 @@
 // from each. So crossings are first ruled out by surveys, which only flood a band beside the gap.
 import ./flood { Flood, has_a_route, misses_no_route }
 import ./floor_plan { FloorPlan }
+import ./gaps { Gap }
 import ./geometry { Cell }
 import ./routes { Route, can_drive_within, has_room, is_blocked_in, is_route, leads }
 import ./surveys { Band, Survey, max_sidestep, rules_out_crossings }
 
 // Each blocked crossing starts at one of these mouths, and has at least that mouth's steps.
-spec fn are_bounds(at_least: Map<Cell, Size>, region: Set<Cell>, closed: FloorPlan) -> Bool {
+spec fn are_bounds(at_least: Map<Cell, Size>, gap: Gap) -> Bool {
   every crossing: Route {
-    if is_blocked_in(region, crossing.cells, closed.map) {
+    if is_blocked_in(gap.region, crossing.cells, gap.closed.map) {
       at_least.get(crossing.cells[0]) is some(steps) and steps < crossing.cells.size
     }
   }
 }
 
-// Ties go to the start that comes first in `mouths`, and then to the end that does.
-pub fn shortest_blocked(mouths: [Cell], region: Set<Cell>, closed: FloorPlan) -> List<Cell>? {
-  proved require every cell: Cell { mouths.has(cell) == (region.has(cell) and closed.fits(cell)) }
-  claim if result is some(route) { is_blocked_in(region, route, closed.map) }
+// Ties go to the start that comes first in the gap's mouths, and then to the end that does.
+pub fn shortest_blocked(gap: Gap) -> List<Cell>? {
+  claim if result is some(route) { is_blocked_in(gap.region, route, gap.closed.map) }
   claim every crossing: Route {
-    if is_blocked_in(region, crossing.cells, closed.map) {
+    if is_blocked_in(gap.region, crossing.cells, gap.closed.map) {
       result is some(route) and route.size <= crossing.cells.size
     }
   }
 
   // The mouths that may have a blocked crossing, each with the fewest steps that one could take.
-  var at_least = Map.of(mouths, mouth => (mouth, Size(0))), band = Band.new(mouths)
+  var at_least = Map.of(gap.mouths, mouth => (mouth, Size(0))), band = Band.new(gap.mouths)
   loop {
-    invariant are_bounds(at_least, region, closed)
-    invariant every mouth, _ in at_least { mouths.has(mouth) and band.cells.has(mouth) }
+    invariant are_bounds(at_least, gap)
+    invariant every mouth, _ in at_least { gap.mouths.has(mouth) and band.cells.has(mouth) }
 
     (start, steps) = try lowest(at_least)
 
     // Surveys start short, so that no long ones are made if there's a short crossing to be found.
-    survey = Survey.new(start, 8 * (steps + 1), region, band, closed)
+    survey = Survey.new(start, 8 * (steps + 1), gap, band)
     raise_bounds(edit at_least, survey)
-    proof rules_out_crossings(survey, region, closed)
+    proof rules_out_crossings(survey, gap)
     if at_least.get(start) != steps { continue }
-    if blocked_crossing_from(start, steps, mouths, region, closed) is some(route) { return route }
+    if blocked_crossing_from(start, steps, gap) is some(route) { return route }
 
     // There's a way round that the survey missed, so the band is too narrow.
     at_least[start] = steps + 1
-    band.widen(closed)
+    band.widen(gap.closed)
   }
 }
 
@@ -87,38 +87,31 @@ spec fn follows_from(survey: Survey, mouth: Cell, bound: Size?) -> Bool {
 }
 
 // A blocked crossing of up to `max_steps` from this start, to the first of the mouths that it can.
-fn blocked_crossing_from(
-  start: Cell,
-  max_steps: Size,
-  mouths: [Cell],
-  region: Set<Cell>,
-  closed: FloorPlan,
-) -> List<Cell>? {
-  proved require mouths.has(start)
-    and every mouth in mouths { region.has(mouth) and closed.fits(mouth) }
+fn blocked_crossing_from(start: Cell, max_steps: Size, gap: Gap) -> List<Cell>? {
+  proved require gap.mouths.has(start)
   claim if result is some(route) {
-    is_blocked_in(region, route, closed.map) and route.size - 1 <= max_steps
+    is_blocked_in(gap.region, route, gap.closed.map) and route.size - 1 <= max_steps
   }
 
-  claim if result is none { none_is_blocked(start, max_steps, mouths, region, closed) }
+  claim if result is none { none_is_blocked(start, max_steps, gap.mouths, gap) }
 
-  through = Flood.within(max_steps, start, cell => region.has(cell))
+  through = Flood.within(max_steps, start, cell => gap.region.has(cell))
   var around = Flood.new(start)
-  for done, end in mouths {
-    invariant around.start == start and around.keeps_to(cell => has_room(closed.map, cell))
-    invariant none_is_blocked(start, max_steps, mouths[..done], region, closed)
+  for done, end in gap.mouths {
+    invariant around.start == start and around.keeps_to(cell => has_room(gap.closed.map, cell))
+    invariant none_is_blocked(start, max_steps, gap.mouths[..done], gap)
 
     prove every crossing: Route {
-      if leads(crossing.cells, start, end, cell => region.has(cell))
+      if leads(crossing.cells, start, end, cell => gap.region.has(cell))
           and crossing.cells.size - 1 <= max_steps {
         through.steps_to.get(end) is some(steps) and steps < crossing.cells.size
       }
     } by {
-      misses_no_route(through, crossing.cells, end, cell => region.has(cell))
+      misses_no_route(through, crossing.cells, end, cell => gap.region.has(cell))
     }
 
     steps = through.steps_to.get(end) else continue
-    if not gets_round(edit around, end, steps + max_sidestep, closed) {
+    if not gets_round(edit around, end, steps + max_sidestep, gap.closed) {
       return through.route_to(end)
     }
   }
@@ -126,16 +119,10 @@ fn blocked_crossing_from(
   none
 }
 
-spec fn none_is_blocked(
-  start: Cell,
-  max_steps: Int,
-  ends: [Cell],
-  region: Set<Cell>,
-  closed: FloorPlan,
-) -> Bool {
+spec fn none_is_blocked(start: Cell, max_steps: Int, ends: [Cell], gap: Gap) -> Bool {
   every crossing: Route {
     cells = crossing.cells
-    if is_blocked_in(region, cells, closed.map)
+    if is_blocked_in(gap.region, cells, gap.closed.map)
         and cells[0] == start
         and ends.has(cells[cells.size - 1]) {
       cells.size - 1 > max_steps

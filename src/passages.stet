@@ -5,12 +5,10 @@
 // mouths between which the other map has no route, or only a much longer one.
 import ./crossings
 import ./floor_plan { FloorPlan, footprint }
-import ./flood { Flood, neighbors }
+import ./gaps { Gap, is_in_gap }
 import ./geometry { Cell }
 import ./maps { Maps, Version }
-import ./routes {
-  Route, has_room, is_blocked, is_blocked_crossing, is_cut_off, is_shortest, is_step,
-}
+import ./routes { Route, has_room, is_blocked, is_blocked_crossing, is_cut_off, is_shortest }
 import ./snapshot { Snapshot }
 import ./trips { Trip, fewest_steps }
 import ./route_lemmas
@@ -205,67 +203,11 @@ fn open_only_on(open_on: Version, plans: Plans, suspects: [Cell]) -> List<Passag
     }
 
     if seen.has(suspect) or not is_in_gap(suspect, open, closed) { continue }
-    gap = Flood.fill(suspect, cell => is_in_gap(cell, open, closed)).steps_to.keys()
-    seen.extend(gap)
-    route = shortest_blocked_crossing(gap, open, closed) else continue
-    passages.push(Passage { open_on, gap, route })
+    gap = Gap.around(suspect, open, closed)
+    seen.extend(gap.cells)
+    route = crossings.shortest_blocked(gap) else continue
+    passages.push(Passage { open_on, gap: gap.cells, route })
   }
 
   passages
-}
-
-fn is_in_gap(cell: Cell, open: FloorPlan, closed: FloorPlan) -> Bool {
-  open.fits(cell) and not closed.fits(cell)
-}
-
-// These cells are all in a gap, and none of that gap is left out.
-spec fn is_whole_gap(gap: [Cell], open: FloorPlan, closed: FloorPlan) -> Bool {
-  every cell in gap {
-    is_in_gap(cell, open, closed) and every next: Cell {
-      if is_step(cell, next) and is_in_gap(next, open, closed) { gap.has(next) }
-    }
-  }
-}
-
-fn shortest_blocked_crossing(gap: [Cell], open: FloorPlan, closed: FloorPlan) -> List<Cell>? {
-  proved require is_whole_gap(gap, open, closed)
-  claim if result is some(route) { is_blocked(route, open.map, closed.map) }
-  claim every crossing: Route {
-    if is_blocked_crossing(crossing.cells, open.map, closed.map) and gap.has(crossing.cells[1]) {
-      result is some(route) and route.size <= crossing.cells.size
-    }
-  }
-
-  mouths = mouths_of(gap, open)
-  region = Set.of(gap + mouths)
-  prove every crossing: Route {
-    if is_blocked_crossing(crossing.cells, open.map, closed.map) and gap.has(crossing.cells[1]) {
-      routes.is_blocked_in(region, crossing.cells, closed.map)
-    }
-  } by {
-    cells = crossing.cells
-    prove every at in 1..cells.size - 1 { gap.has(cells[at]) }
-  }
-
-  crossings.shortest_blocked(mouths, region, closed)
-}
-
-// The gap is whole, so a cell beside it that fits on the open map fits on both.
-fn mouths_of(gap: [Cell], open: FloorPlan) -> List<Cell> {
-  claim every cell: Cell { result.has(cell) == (open.fits(cell) and borders(cell, gap)) }
-
-  var beside = Set<Cell>()
-  for done, cell in gap {
-    invariant every next: Cell {
-      beside.has(next) == any from in gap[..done] { is_step(from, next) }
-    }
-
-    beside.extend(neighbors(cell))
-  }
-
-  beside.difference(Set.of(gap)).keys().filter(cell => open.fits(cell))
-}
-
-spec fn borders(cell: Cell, gap: [Cell]) -> Bool {
-  not gap.has(cell) and any from in gap { is_step(from, cell) }
 }

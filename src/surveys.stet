@@ -1,6 +1,7 @@
 // Shows quickly that crossings of a gap aren't blocked, by finding ways round in a band beside it.
 import ./flood { Flood, has_a_route, misses_no_route, neighbors }
 import ./floor_plan { FloorPlan }
+import ./gaps { Gap }
 import ./geometry { Cell }
 import ./routes { Route, can_drive_within, has_route_of, is_blocked_in, leads }
 import ./route_lemmas
@@ -38,50 +39,46 @@ pub type Survey {
 
 spec fn is_before(steps: Int, horizon: Int?) -> Bool { horizon is not some(limit) or steps < limit }
 
-pub spec fn Survey.holds(self, region: Set<Cell>, closed: FloorPlan) -> Bool {
-  @through.keeps_to(cell => region.has(cell))
+pub spec fn Survey.holds(self, gap: Gap) -> Bool {
+  @through.keeps_to(cell => gap.region.has(cell))
     and (@through.is_spent() or not is_before(@through.steps + 1, @horizon))
     and (every end, steps in @around.steps_to {
-      can_drive_within(steps, closed.map, @through.start, end)
+      can_drive_within(steps, gap.closed.map, @through.start, end)
     })
     and every end, steps in @through.steps_to {
-      if closed.fits(end) and is_before(steps, @horizon) {
+      if gap.closed.fits(end) and is_before(steps, @horizon) {
         @around.steps_to.get(end) is some(way_round) and way_round <= steps + @detour
       }
     }
 }
 
 // Looks in the band for a way round each crossing from this mouth, of up to `reach` steps.
-pub fn Survey.new(
-  start: Cell,
-  reach: Size,
-  region: Set<Cell>,
-  band: Band,
-  closed: FloorPlan,
-) -> Survey {
-  proved require region.has(start) and band.cells.has(start) and closed.fits(start)
-  claim result.holds(region, closed)
+pub fn Survey.new(start: Cell, reach: Size, gap: Gap, band: Band) -> Survey {
+  proved require gap.region.has(start) and band.cells.has(start) and gap.closed.fits(start)
+  claim result.holds(gap)
 
-  through = Flood.within(reach, start, cell => region.has(cell))
+  through = Flood.within(reach, start, cell => gap.region.has(cell))
   around = Flood.within(
     through.steps + max_sidestep,
     start,
-    cell => closed.fits(cell) and band.cells.has(cell),
+    cell => gap.closed.fits(cell) and band.cells.has(cell),
   )
-  prove every end, steps in around.steps_to { can_drive_within(steps, closed.map, start, end) } by {
-    has_a_route(around, end, cell => closed.fits(cell) and band.cells.has(cell))
+  prove every end, steps in around.steps_to {
+    can_drive_within(steps, gap.closed.map, start, end)
+  } by {
+    has_a_route(around, end, cell => gap.closed.fits(cell) and band.cells.has(cell))
   }
 
   var horizon: Int? = if through.is_spent() { none } else { through.steps + 1 }, detour = 0
   for end, steps in through.steps_to {
     invariant through.is_spent() or not is_before(through.steps + 1, horizon)
     invariant every cell, fewest in through.steps_to {
-      if not _rest.has(cell) and closed.fits(cell) and is_before(fewest, horizon) {
+      if not _rest.has(cell) and gap.closed.fits(cell) and is_before(fewest, horizon) {
         around.steps_to.get(cell) is some(way_round) and way_round <= fewest + detour
       }
     }
 
-    if not closed.fits(end) or (horizon is some(limit) and steps >= limit) { continue }
+    if not gap.closed.fits(end) or (horizon is some(limit) and steps >= limit) { continue }
     if around.steps_to.get(end) is some(way_round) and way_round - steps <= max_sidestep {
       detour = max(detour, way_round - steps)
     } else {
@@ -101,25 +98,20 @@ pub fn Survey.offset_of(self, mouth: Cell) -> Int? {
 }
 
 // No mouth that a survey serves has a blocked crossing that ends before the horizon.
-pub proof fn rules_out_crossings(survey: Survey, region: Set<Cell>, closed: FloorPlan) {
-  require survey.holds(region, closed)
+pub proof fn rules_out_crossings(survey: Survey, gap: Gap) {
+  require survey.holds(gap)
   claim every crossing: Route {
-    if is_blocked_in(region, crossing.cells, closed.map)
+    if is_blocked_in(gap.region, crossing.cells, gap.closed.map)
         and survey.offset_of(crossing.cells[0]) is some(offset) {
       not is_before(offset + crossing.cells.size - 1, survey.horizon)
     }
   } by {
-    goes_round_by_the_start(survey, crossing.cells, region, closed)
+    goes_round_by_the_start(survey, crossing.cells, gap)
   }
 }
 
-proof fn goes_round_by_the_start(
-  survey: Survey,
-  cells: [Cell],
-  region: Set<Cell>,
-  closed: FloorPlan,
-) {
-  require survey.holds(region, closed) and is_blocked_in(region, cells, closed.map)
+proof fn goes_round_by_the_start(survey: Survey, cells: [Cell], gap: Gap) {
+  require survey.holds(gap) and is_blocked_in(gap.region, cells, gap.closed.map)
   claim if survey.offset_of(cells[0]) is some(offset) {
     not is_before(offset + cells.size - 1, survey.horizon)
   }
@@ -128,19 +120,19 @@ proof fn goes_round_by_the_start(
   if survey.offset_of(mouth) is some(offset)
       and is_before(offset + cells.size - 1, survey.horizon) {
     // By way of the mouth, the survey got to the crossing's end before its horizon.
-    has_a_route(survey.through, mouth, cell => region.has(cell))
+    has_a_route(survey.through, mouth, cell => gap.region.has(cell))
     prove every lead_in: Route {
-      if leads(lead_in.cells, start, mouth, cell => region.has(cell))
+      if leads(lead_in.cells, start, mouth, cell => gap.region.has(cell))
           and lead_in.cells.size == offset + 1 {
         survey.through.steps_to.get(end) is some(steps) and steps < offset + cells.size
       }
     } by {
-      misses_no_route(survey.through, lead_in.cells + cells[1..], end, cell => region.has(cell))
+      misses_no_route(survey.through, lead_in.cells + cells[1..], end, cell => gap.region.has(cell))
     }
 
     // So the robot can drive back to the start, and take the survey's way round from there.
     (back, onward) = (survey.around.steps_to[mouth], survey.around.steps_to[end])
-    route_lemmas.drives_back(back, closed.map, start, mouth)
-    route_lemmas.adds_up(closed.map, mouth, back, start, onward, end)
+    route_lemmas.drives_back(back, gap.closed.map, start, mouth)
+    route_lemmas.adds_up(gap.closed.map, mouth, back, start, onward, end)
   }
 }

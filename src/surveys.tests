@@ -5,12 +5,13 @@ import ./sketches { sketch }
 fn survey_of_step(posts: Str, reach: Size, widenings: Int = 0) -> Survey {
   floor = ".".repeat(posts.size)
   rows = ["#".repeat(posts.size), "N".repeat(posts.size), floor, floor, copy posts]
-  closed = FloorPlan.new(sketch((rows + List.filled(posts.size - 5, floor)).join("\n")).new_map)
-  gap = List.filled_by(posts.size, x => Cell { x, y: 2 })
-  mouths = List.filled_by(posts.size, x => mouth(x)).filter(cell => closed.fits(cell))
-  var band = Band.new(mouths)
+  maps = sketch((rows + List.filled(posts.size - 5, floor)).join("\n"))
+  open = FloorPlan.new(maps.old_map)
+  closed = FloorPlan.new(maps.new_map)
+  gap = Gap.around(Cell { x: 0, y: 2 }, open, closed)
+  var band = Band.new(gap.mouths)
   for _ in 0..widenings { band.widen(closed) }
-  Survey.new(mouth(0), reach, Set.of(gap + mouths), band, closed)
+  Survey.new(mouth(0), reach, gap, band)
 }
 
 fn mouth(x: Int) -> Cell { Cell { x, y: 3 } }
