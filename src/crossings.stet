@@ -5,10 +5,15 @@
 // from each. So crossings are first ruled out by surveys, which only flood a band beside the gap.
 import ./flood { Flood, has_a_route, misses_no_route }
 import ./floor_plan { FloorPlan }
-import ./gaps { Gap }
+import ./gaps { Gap, max_sidestep }
 import ./geometry { Cell }
 import ./routes { Route, can_drive_within, has_room, is_blocked_in, is_route, leads }
-import ./surveys { Band, Survey, max_sidestep, rules_out_crossings }
+import ./surveys { Band, Survey, rules_out_crossings }
+
+// A survey looks this many times as far as its mouth's crossings have been ruled out. That only
+// affects speed, and 8 is a compromise. With less, a long ledge is surveyed more times over. With
+// more, long surveys are wasted on a gap that has a short blocked crossing, such as a lost wall.
+const survey_growth = 8
 
 // Each blocked crossing starts at one of these mouths, and has at least that mouth's steps.
 spec fn are_bounds(at_least: Map<Cell, Size>, gap: Gap) -> Bool {
@@ -35,9 +40,7 @@ pub fn shortest_blocked(gap: Gap) -> List<Cell>? {
     invariant every mouth, _ in at_least { gap.mouths.has(mouth) and band.cells.has(mouth) }
 
     (start, steps) = try lowest(at_least)
-
-    // Surveys start short, so that no long ones are made if there's a short crossing to be found.
-    survey = Survey.new(start, 8 * (steps + 1), gap, band)
+    survey = Survey.new(start, survey_growth * (steps + 1), gap, band)
     raise_bounds(edit at_least, survey)
     proof rules_out_crossings(survey, gap)
     if at_least.get(start) != steps { continue }

@@ -1,13 +1,13 @@
 // Where a map has room for the robot, which covers 3 by 3 cells.
 import bitset { BitSet }
 import ./evidence { is_obstacle, unknown }
-import ./geometry { Cell, View }
+import ./geometry { Cell, View, max_side }
 import ./routes { covers, has_room }
 import ./snapshot { Snapshot }
 
 // A plan has a bit for each cell, row by row. Its rows are a word longer than the largest map's, so
 // a step off the side of any map lands on a bit that's never set.
-pub const row_bits = 4096 + 64
+pub const row_bits = max_side + 64
 
 pub fn bit_of(view: View, cell: Cell) -> Int {
   (cell.y - view.top()) * row_bits + (cell.x - view.left())

@@ -5,6 +5,10 @@ import ./floor_plan { FloorPlan }
 import ./geometry { Cell }
 import ./routes { Route, is_blocked_crossing, is_blocked_in, is_step }
 
+// Stepping round a person or a post takes up to this many extra steps, and blocks nothing. A gap is
+// only a passage if the way round takes more.
+pub const max_sidestep = 12
+
 pub type Gap {
   pub readonly cells: List<Cell>,
   pub readonly mouths: List<Cell>,  // The cells beside it where the robot fits on both maps.

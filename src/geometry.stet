@@ -3,8 +3,11 @@
 // The old module keeps coordinates in C ints, and subtracts one from another.
 pub type Coordinate = Int where -1_000_000_000 <= it <= 1_000_000_000
 
-// A map's width in cells. The old module takes no more than this (OG_MAX_SIDE).
-pub type Side = Int where 1 <= it <= 4096
+// The old module takes no wider map than this (OG_MAX_SIDE).
+pub const max_side = 4096
+
+// A map's width in cells.
+pub type Side = Int where 1 <= it <= max_side
 
 // A square of the floor. It keeps its coordinates however the map slides.
 pub data Cell { x: Coordinate, y: Coordinate }

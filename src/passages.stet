@@ -1,8 +1,21 @@
 // Finds the passages that only one of the maps leaves open.
 //
-// A gap is a connected patch of cells where the robot fits on one map and not on the other. Its
-// mouths are the cells beside it where the robot fits on both. The gap is a passage if it joins two
-// mouths between which the other map has no route, or only a much longer one.
+// A gap is a patch of cells where the robot fits on one map, the open one, and not on the closed
+// one. A crossing is a route through it, between two places where the robot fits on both. The gap
+// is a passage if the closed map blocks a crossing, by having no way round, or only one that's over
+// `gaps.max_sidestep` steps longer.
+//
+// `find` runs after each scan whose maps differ:
+// 1. floor_plan.stet works out where each map has room for the robot.
+// 2. gaps.stet fills in each gap that's beside a differing cell.
+// 3. crossings.stet finds that gap's shortest blocked crossing, if it has one.
+// 4. surveys.stet speeds that up, by ruling out the crossings that have a way round close by.
+// The last three all use flood.stet, a plain search that suits small areas.
+//
+// `find` only learns that a way round is too long. For a passage that's drawn, `ways_round` has
+// trips.stet measure it, with a search of its own that suits a whole map.
+//
+// The claims are in the terms of routes.stet, and their proofs use route_lemmas.stet.
 import ./crossings
 import ./floor_plan { FloorPlan, footprint }
 import ./gaps { Gap, is_in_gap }

@@ -79,7 +79,7 @@ proof fn drives_on(map: Snapshot, start: Cell, middle: Cell, end: Cell) {
   }
 }
 
-pub proof fn leads_back(cells: [Cell], start: Cell, end: Cell, can_enter: fn(Cell) -> Bool) {
+proof fn leads_back(cells: [Cell], start: Cell, end: Cell, can_enter: fn(Cell) -> Bool) {
   require leads(cells, start, end, can_enter)
   claim leads(cells.reversed(), end, start, can_enter)
 }
@@ -153,7 +153,7 @@ pub proof fn adds_up(map: Snapshot, start: Cell, steps: Int, middle: Cell, more:
   }
 }
 
-pub proof fn leads_on(
+proof fn leads_on(
   first: [Cell],
   second: [Cell],
   start: Cell,
@@ -189,7 +189,7 @@ pub proof fn meets_on_the_way(map: Snapshot, start: Cell, steps: Int, end: Cell,
   }
 }
 
-pub spec fn can_meet(map: Snapshot, start: Cell, steps: Int, end: Cell, more: Int) -> Bool {
+spec fn can_meet(map: Snapshot, start: Cell, steps: Int, end: Cell, more: Int) -> Bool {
   any middle: Cell {
     can_drive_within(steps, map, start, middle) and can_drive_within(more, map, end, middle)
   }

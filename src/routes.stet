@@ -63,7 +63,7 @@ pub spec fn can_drive_within(steps: Int, map: Snapshot, start: Cell, end: Cell) 
 }
 
 // The map has room at both ends of these cells, but any route between them is over 12 steps longer.
-// This spells out the limit instead of sharing passages.stet's, so that a slip there is caught.
+// This spells out the limit instead of sharing gaps.stet's, so that a slip there is caught.
 pub spec fn blocks(map: Snapshot, cells: [Cell]) -> Bool {
   cells.first() is some(start)
     and cells.last() is some(end)

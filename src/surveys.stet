@@ -1,13 +1,10 @@
 // Shows quickly that crossings of a gap aren't blocked, by finding ways round in a band beside it.
 import ./flood { Flood, has_a_route, misses_no_route, neighbors }
 import ./floor_plan { FloorPlan }
-import ./gaps { Gap }
+import ./gaps { Gap, max_sidestep }
 import ./geometry { Cell }
 import ./routes { Route, can_drive_within, has_route_of, is_blocked_in, leads }
 import ./route_lemmas
-
-// Stepping round a person or a post takes up to this many extra steps, and blocks nothing.
-pub const max_sidestep = 12
 
 // The cells near a gap's mouths where the closed map has room. A survey of a narrow band is
 // quicker, but may rule out less.
