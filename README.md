@@ -193,9 +193,9 @@ Of the command, once it has read its options (`main`, `run` and `compare`):
   drives. So it's only tested that the maps agree with `--patched`, with or without clearing.
 - That a gap is flagged just once, with exactly its cells, and with the shortest blocked route that
   stays in or beside it, and which route that is when there's a tie. A slow model checks those on
-  random maps of up to 22 by 22 cells, anywhere in the world, on random steps along walls, and on
+  random maps of up to 22 by 22 cells, anywhere in the world, on random ledges along walls, and on
   three scans of a drive.
-- That long railings and steps take seconds, whether they're straight, slanted, bent or curved, and
+- That long railings and ledges take seconds, whether they're straight, slanted, bent or curved, and
   in the open or in a hall.
 - All that's printed: the drawings, the summary, the example above, and which passages are drawn or
   left out as repeats. On random walls and on drives, every passage is drawn, or goes over the same
@@ -219,21 +219,21 @@ size, and 3.5 s and 730 MB at the largest. Finding a cut of N scans runs N × (N
 5,050 at worst. That's about a second for scans like the simulation's, nearly two minutes on the
 largest map, and hours if the scans are the largest too.
 
-Long railings and steps add to that. In these, a railing has a post every 2 cells, and the old map
-loses every tenth. A step runs along a wall, and the old map loses all of it. They were timed on a
+Long railings and ledges add to that. In these, a railing has a post every 2 cells, and the old map
+loses every tenth. A ledge runs along a wall, and the old map loses all of it. They were timed on a
 slower machine than the runs above, and `--patched` shows what the rays alone take there.
 
 | Shape | Scans | `--size` | Time | With `--patched` |
 |-|-|-|-|-|
 | A railing of 4,000 cells | 1 | 4096 | 4.6 s | 0.5 s |
 | A railing of 1,000 cells | 50 | 1001 | 1.6 s | 1.3 s |
-| A step of 2,000 cells | 1 | 2049 | 1.9 s | 1.3 s |
-| A step of 500 cells | 100 | 501 | 7.7 s | 5.9 s |
+| A ledge of 2,000 cells | 1 | 2049 | 1.9 s | 1.3 s |
+| A ledge of 500 cells | 100 | 501 | 7.7 s | 5.9 s |
 | A diagonal railing, 3,700 cells across | 1 | 4096 | 8.4 s | 0.3 s |
 | A ring of railing, 4,000 cells across, with one gate | 1 | 4096 | 21 s | 1.7 s |
-| A step all round a square hall, 4,000 cells a side | 8 | 4096 | 122 s | 20 s |
+| A ledge all round a square hall, 4,000 cells a side | 8 | 4096 | 122 s | 20 s |
 
 The last two are the slowest shapes that are known. Each passage that's drawn takes a search for its
-way round, and in the ring, hundreds of those cover much of the map. A step's time grows with the
+way round, and in the ring, hundreds of those cover much of the map. A ledge's time grows with the
 square of its unbroken length, and comes again with every scan. The hall's is seen half a wall at a
 time, and reaches 16,000 cells.

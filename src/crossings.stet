@@ -1,8 +1,9 @@
 // Finds the shortest crossing of a gap that the closed map blocks. A crossing stays in the gap's
 // region, which is the gap and its mouths.
 //
-// A step along a wall is a gap with thousands of mouths, which is too many to flood the closed map
-// from each. So crossings are first ruled out by surveys, which only flood a band beside the gap.
+// A low ledge along a wall, on just one map, makes a gap with thousands of mouths. That's too many
+// to flood the closed map from each. So crossings are first ruled out by surveys, which only flood
+// a band beside the gap.
 import ./flood { Flood, has_a_route, misses_no_route }
 import ./floor_plan { FloorPlan }
 import ./gaps { Gap, max_sidestep }

@@ -147,9 +147,9 @@ test "random maps have crossings that are cut off, and some on each side of the 
   expect extra_steps.has(none) and extra_steps.has(12) and extra_steps.has(14)
 }
 
-// Maps with up to three walls, which may slant or curve. Each has a step, smooth or ragged, that's
+// Maps with up to three walls, which may slant or curve. Each has a ledge, smooth or ragged, that's
 // on just one map. Some have holes, and posts that stand near them.
-fn maps_with_steps(seed: Int) -> Maps {
+fn random_ledges(seed: Int) -> Maps {
   var rng = random.new(seed)
   side = 20 + rng.below(11)
   var marks = Map<Cell, Char>()
@@ -157,13 +157,13 @@ fn maps_with_steps(seed: Int) -> Maps {
     var x = F64(rng.below(side)), y = F64(rng.below(side)), heading = F64(rng.below(16)) * pi / 8.0
     bend = [0.0, 0.1, -0.1, 0.2][rng.below(4)]
     (depth, raggedness, clutter) = (1 + rng.below(2), 1 + rng.below(3), rng.below(4))
-    step_mark: Char = if rng.below(2) == 0 { 'N' } else { 'O' }
+    ledge_mark: Char = if rng.below(2) == 0 { 'N' } else { 'O' }
     for _ in 0..2 * side {
       for out in 1..=depth + rng.below(raggedness) {
-        marks[out_from(x, y, heading, out)] = step_mark
+        marks[out_from(x, y, heading, out)] = ledge_mark
       }
 
-      marks[out_from(x, y, heading, 0)] = if rng.below(10) < clutter { step_mark } else { '#' }
+      marks[out_from(x, y, heading, 0)] = if rng.below(10) < clutter { ledge_mark } else { '#' }
       if rng.below(12) < clutter { marks[out_from(x, y, heading, 4 + rng.below(3))] = '#' }
       (x, y, heading) = (x + heading.cos(), y + heading.sin(), heading + bend)
     }
@@ -184,9 +184,9 @@ fn out_from(x: F64, y: F64, heading: F64, distance: Int) -> Cell {
   cell(whole_x, whole_y)
 }
 
-test "the passages along random steps are the model's" (seed: Int) {
+test "the passages along random ledges are the model's" (seed: Int) {
   set_time_limit(120s)
-  _ = check_against_model(maps_with_steps(seed))
+  _ = check_against_model(random_ledges(seed))
 }
 
 test "the passages on a drive are the model's" {

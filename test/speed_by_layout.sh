@@ -27,14 +27,14 @@ barrier() {
       if (kind == "railing") {
         for (at = -850; at <= 850; at += 2) { go(at / 850, 0); post(at % 14 == 0) }
       } else {
-        # The old map loses a step, but keeps the wall behind it and any posts in front.
+        # The old map loses a ledge, but keeps the wall behind it and any posts in front.
         for (at = -850; at <= 850; at++) {
-          go(at / 850, kind == "ragged-step" ? 1 + at * at % 101 % 3 : 1)
+          go(at / 850, kind == "ragged-ledge" ? 1 + at * at % 101 % 3 : 1)
           post(1)
         }
 
         for (at = -850; at <= 850; at++) { go(at / 850, 0); post(0) }
-        if (kind == "step-with-posts") {
+        if (kind == "ledge-with-posts") {
           for (at = -800; at <= 800; at += 100) { go(at / 850, 5); post(0) }
         }
       }
@@ -47,7 +47,7 @@ barrier() {
     }'
 }
 
-for kind in railing step ragged-step step-with-posts; do
+for kind in railing ledge ragged-ledge ledge-with-posts; do
   if [ $kind = railing ]; then verdict=3; else verdict=1; fi
   for shape in straight slanted wavy bent curved; do
     for place in open hall; do

@@ -1,6 +1,6 @@
 #!/bin/sh
-# Replays long railings and steps with the built program, $PROGRAM. Each run should take ten seconds
-# or less, and the limit allows for a slow machine.
+# Replays long railings and ledges with the built program, $PROGRAM. Each run should take ten
+# seconds or less, and the limit allows for a slow machine.
 set -eu
 . "$(dirname "$0")/helpers.sh"
 
@@ -27,8 +27,8 @@ expect_report '142622350 33826718'
 railing 500 50 | expect_exit_within 30 3 --replay - --size 1001
 expect_report '1500449320 2070244'
 
-# The lowest of five beams hits a step, and the other four wear it off the old map.
-step() {
+# The lowest of five beams hits a ledge, and the other four wear it off the old map.
+ledge() {
   awk -v L="$1" -v S="$2" 'BEGIN {
     while (S--) {
       print "scan 0 0"
@@ -38,7 +38,7 @@ step() {
   }'
 }
 
-step 999 1 | expect_exit_within 30 1 --replay - --size 2049
+ledge 999 1 | expect_exit_within 30 1 --replay - --size 2049
 expect_report '2096483571 8471707'
-step 250 100 | expect_exit_within 30 1 --replay - --size 501
+ledge 250 100 | expect_exit_within 30 1 --replay - --size 501
 expect_report '560176985 520882'

@@ -476,13 +476,13 @@ test "each hole in a railing is a passage, with its own way round" {
     """
 }
 
-test "a low step along a wall blocks nothing" {
-  step = List.filled_by(21, at => "hit {at - 10} 9\n").join("")
+test "a low ledge along a wall blocks nothing" {
+  ledge = List.filled_by(21, at => "hit {at - 10} 9\n").join("")
   wall = List.filled_by(21, at => "hit {at - 10} 10\n").join("")
-  drive = "scan 0 0\n{step}{wall.repeat(4)}".repeat(2)
-  write_file("step.txt", drive)
-  expect exit_code_of("--replay step.txt --size 25 --cut --save step.txt") == 1
-  expect read_file("step.txt") == drive
+  drive = "scan 0 0\n{ledge}{wall.repeat(4)}".repeat(2)
+  write_file("ledge.txt", drive)
+  expect exit_code_of("--replay ledge.txt --size 25 --cut --save ledge.txt") == 1
+  expect read_file("ledge.txt") == drive
   expect Stdout.out.contains("|  #ooooooooooooooooooo#  |  |  #XXXXXXXXXXXXXXXXXXX#  |")
   expect printed_words().ends_with("""
           (9, 9)   -12    20
@@ -491,6 +491,6 @@ test "a low step along a wall blocks nothing" {
     Nothing was saved: the last scan blocks no route.
     """)
 
-  expect exit_code_of("--replay step.txt --size 25 --patched") == 0
+  expect exit_code_of("--replay ledge.txt --size 25 --patched") == 0
   expect Stdout.out == "The maps agreed in every cell, for 2 scans.\n"
 }
