@@ -173,7 +173,7 @@ Of a cut (`Ending`, in src/cut.stet), given each scan that was run and the maps 
   maps, with the same size, patch and clearing, they show what the last scan did, and no fewer do.
 - It only says that 100 scans aren't enough once it has tried every number of them.
 
-Of the command, once it has read its options (`main`, `run` and `compare`):
+Of the command, once it has read its options (`main`, `run` and `drive_and_print`):
 - It runs as many scans as were asked for, with that size, and with the patch and the clearing
   exactly when asked. The seed is passed to the simulation. Each scan that's read from a recording
   is run, to its end or to `--scans`. Only an error stops it sooner.

@@ -10,6 +10,7 @@ import ./passages { may_be_flagged, must_be_flagged }
 import ./recording { BadRecording, Recording }
 import ./report { Report }
 import ./routes { has_room }
+import ./saving
 import ./scan { Scan }
 import ./tally { Verdict }
 import ./trial { Settings, Trial }
@@ -75,9 +76,7 @@ spec fn one_stranded_the_robot() -> Bool {
 
 spec fn found_bad_recording() -> Bool { Recording.open failed _ or Recording.next_scan failed _ }
 
-spec fn a_save_failed() -> Bool {
-  check_can_save failed _ or compare_and_save failed _ or save_cut failed _
-}
+spec fn a_save_failed() -> Bool { saving.check_can_save failed _ or saving.save_each failed _ }
 
 // Where the scans come from.
 type Source = simulated(Drive) | replayed(Recording)
@@ -98,7 +97,7 @@ fn Source.next_scan(edit self) -> Scan? {
 
 // Runs the drive, and prints all of its report but the summary. `keep` gets each scan that's run,
 // with the maps after it.
-fn compare<E>(options: Options, keep: fn(Scan, Maps) fails E) -> Report {
+fn drive_and_print<E>(options: Options, keep: fn(Scan, Maps) fails E) -> Report {
   // The verdict tells the truth about the maps after every scan.
   claim if succeeds {
     (result.verdict() == :agree) == were_always_the_same()
@@ -153,33 +152,35 @@ fn compare<E>(options: Options, keep: fn(Scan, Maps) fails E) -> Report {
   report
 }
 
-// The file is only replaced once the whole drive has been run and written.
-fn compare_and_save(options: Options, path: Path) -> Report {
+fn run_without_saving(options: Options) -> Verdict {
+  report = drive_and_print(options, (_, _) => {})
+  Console.print(report.summary())
+  report.verdict()
+}
+
+// Saves the scans as they're run, so a write that fails stops the drive.
+fn run_and_save(options: Options, path: Path) -> Verdict {
   claim not found_bad_recording() or fails BadRecording
   claim succeeds == (io.save_with never failed)
 
   var report = Report.new()
-  io.save_with(path, add => {
-    report = compare(options, (scan, _) => add(recording.text_of(scan)))
-  })
+  saving.save_each(path, save => { report = drive_and_print(options, (scan, _) => save(scan)) })
 
-  report
+  Console.print(report.summary())
+  report.verdict()
 }
 
-type Abandoned {}
+// Leaves the file alone unless there's a cut.
+fn run_and_cut(options: Options, path: Path) -> Verdict {
+  saving.check_can_save(path)
+  var ending = Ending.new()
+  report = drive_and_print(options, (scan, maps) => ending.add(scan, maps))
+  Console.print(report.summary())
 
-// Fails as a save would at its start. It starts one and abandons it, which leaves the file alone.
-fn check_can_save(path: Path) {
-  io.save_with(path, _ => fail Abandoned {}) catch Abandoned(_) {}
-}
-
-// The file is left alone unless there's a cut.
-fn save_cut(cut: Cut, path: Path) {
-  claim succeeds == (io.save_with never failed)
-
-  if cut is :found(_, scans) {
-    io.save_with(path, add => for scan in scans { add(recording.text_of(scan)) })
-  }
+  cut = ending.cut(options.settings())
+  if cut is :found(_, scans) { saving.save_all(path, scans) }
+  Console.print(cut.describe())
+  report.verdict()
 }
 
 // Does all that the options ask for, and prints the whole report.
@@ -187,30 +188,17 @@ fn run(options: Options) -> Verdict {
   // A bad recording gets no summary, and no cut is saved from it.
   claim not found_bad_recording() or fails BadRecording
   claim before Report.summary(_) { not found_bad_recording() }
-  claim before save_cut(cut, _) {
-    not found_bad_recording() and last Ending.cut returned made and made == cut
+  claim before saving.save_all(_, saved) {
+    not found_bad_recording() and last Ending.cut returned :found(_, scans) and scans == saved
   }
 
   claim before Ending.cut(_, settings) { are_as_asked(settings, options) }
 
-  var ending = Ending.new()
-  report = match options.save {
-    some(file) if options.cut => {
-      check_can_save(file.path())
-      compare(options, (scan, maps) => ending.add(scan, maps))
-    }
-    some(file) => compare_and_save(options, file.path())
-    none => compare(options, (_, _) => {})
+  match options.save {
+    none => run_without_saving(options)
+    some(file) if options.cut => run_and_cut(options, file.path())
+    some(file) => run_and_save(options, file.path())
   }
-
-  Console.print(report.summary())
-  if options.cut and options.save is some(file) {
-    cut = ending.cut(options.settings())
-    save_cut(cut, file.path())
-    Console.print(cut.describe())
-  }
-
-  report.verdict()
 }
 
 fn main() -> u8 {
@@ -222,18 +210,20 @@ fn main() -> u8 {
   claim before Console.print(_) { Stdout.flush never called }
 
   // It runs the drive that was asked for, once, and exits with that drive's verdict.
-  claim compare.calls.size <= 1
-  claim after cli.read<Options>(_, _, _, _, _) returned _ { compare called or a_save_failed() }
+  claim drive_and_print.calls.size <= 1
+  claim after cli.read<Options>(_, _, _, _, _) returned _ {
+    drive_and_print called or a_save_failed()
+  }
 
-  claim before compare(options, _) {
+  claim before drive_and_print(options, _) {
     any cli.read<Options>(_, _, _, _, _) returned asked { asked == options }
   }
 
   claim not Trial.feed called
-    or compare returned _
+    or drive_and_print returned _
     or result == lost_output
     or found_bad_recording()
-  claim every compare(_, _) returned report {
+  claim every drive_and_print(_, _) returned report {
     result == lost_output
       or result == match report.verdict() {
         :agree => 0
