@@ -47,10 +47,15 @@ type ScanCount = Int where it >= 1
 const default_seed = 1
 const default_scans = 200
 
-const bad_recording: u8 = 2
+type Outcome = finished(Verdict) | bad_recording | failed_write
 
-// This is the exit code that the runtime gives for lost output. A failed save gets it too.
-const lost_output: u8 = 101
+table exit_code(outcome: Outcome) -> u8 {
+  :finished(:agree)         => 0
+  :finished(:differ)        => 1
+  :bad_recording            => 2  // cli.report gives this for a wrong option too.
+  :finished(:block_a_route) => 3
+  :failed_write             => 101  // This is what the runtime gives for lost output.
+}
 
 spec fn are_as_asked(settings: Settings, options: Options) -> Bool {
   settings.is_patched == options.patched and settings.clears_footprint == options.clear_footprint
@@ -204,7 +209,7 @@ fn run(options: Options) -> Verdict {
 fn main() -> u8 {
   // It only gives a verdict once all that it printed or saved has been written.
   claim if Trial.feed called and not found_bad_recording() {
-    (result != lost_output) == (Stdout.flush returned :done and not a_save_failed())
+    (result != 101) == (Stdout.flush returned :done and not a_save_failed())
   }
 
   claim before Console.print(_) { Stdout.flush never called }
@@ -221,10 +226,10 @@ fn main() -> u8 {
 
   claim not Trial.feed called
     or drive_and_print returned _
-    or result == lost_output
+    or result == 101
     or found_bad_recording()
   claim every drive_and_print(_, _) returned report {
-    result == lost_output
+    result == 101
       or result == match report.verdict() {
         :agree => 0
         :differ => 1
@@ -238,15 +243,16 @@ fn main() -> u8 {
   options = cli.read<Options>("rolling-map") catch e { return cli.report(e) }
   verdict = run(options) catch e {
     return match e {
-      BadRecording(problem) => io.report(bad_recording, "rolling-map: {problem}")
-      io.Error(error) => io.report(lost_output, "rolling-map: can't save the recording: {error}")
+      BadRecording(problem) => io.report(exit_code(:bad_recording), "rolling-map: {problem}")
+      io.Error(error) =>
+        io.report(exit_code(:failed_write), "rolling-map: can't save the recording: {error}")
     }
   }
 
   // The runtime would only report this if the exit code were 0.
   if Stdout.flush() is :failed(reason) {
-    return io.report(lost_output, "rolling-map: output was lost: {reason}")
+    return io.report(exit_code(:failed_write), "rolling-map: output was lost: {reason}")
   }
 
-  verdict.exit_code
+  exit_code(:finished(verdict))
 }

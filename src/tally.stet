@@ -1,12 +1,7 @@
 // Counts what a drive's scans have shown, for its verdict and its summary.
 import ./blockages { Blockages }
 
-// 2 is for a mistake in the command line or in a recording.
-pub table Verdict | exit_code: u8 {
-  agree           | 0
-  differ          | 1
-  block_a_route   | 3
-}
+pub type Verdict = agree | differ | block_a_route
 
 pub type Tally {
   pub readonly scans: Int = 0,
