@@ -20,7 +20,9 @@ type Area { left: Int, top: Int, right: Int, bottom: Int }
 pub fn whole_maps(maps: Maps) -> Text {
   view = maps.view()
   area = area_around([view.center], view.side, view)
-  side_by_side(version => panel(version.word, area, cell => "{symbol(maps, version, cell)}"))
+  side_by_side(
+    version => panel(version.word, area, is_wide: false, cell => symbol(maps, version, cell))
+  )
 }
 
 // Shows the passage's route on the map that leaves it open.
@@ -38,8 +40,8 @@ fn close_up_of(area: Area, maps: Maps, open_on: Version, route: [Cell]) -> Text 
   side_by_side(version => {
     is_open = version == open_on
     title = "{version.word}: {if is_open { "open" } else { "blocked" }}"
-    panel(title, area, cell => {
-      if is_open and route.has(cell) { "* " } else { "{symbol(maps, version, cell)} " }
+    panel(title, area, is_wide: true, cell => {
+      if is_open and route.has(cell) { '*' } else { symbol(maps, version, cell) }
     })
   })
 }
@@ -94,12 +96,16 @@ fn symbol(maps: Maps, version: Version, cell: Cell) -> Char {
   if differs { 'o' } else { '.' }
 }
 
-// Returns the lines of a framed map.
-fn panel(title: Str, area: Area, draw: fn(Cell) -> Text) -> List<Text> {
+// Returns the lines of a framed map. A wide one has a space after each cell.
+fn panel(title: Str, area: Area, is_wide: Bool, draw: fn(Cell) -> Char) -> List<Text> {
   var rows = List<Text>()
   for y in area.top..=area.bottom {
     var row = "|"
-    for x in area.left..=area.right { row.add(draw(Cell { x, y })) }
+    for x in area.left..=area.right {
+      row.push_char(draw(Cell { x, y }))
+      if is_wide { row.push(' ') }
+    }
+
     rows.push(row + "|")
   }
 
