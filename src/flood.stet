@@ -1,6 +1,6 @@
 // Searches outward from a cell, through whichever cells its caller lets it enter.
 import ./geometry { Cell }
-import ./routes { Route, has_route_of, is_step, leads }
+import ./routes { has_route_of, is_step, leads }
 import ./route_lemmas
 
 pub fn neighbors(cell: Cell) -> [Cell; 4] {

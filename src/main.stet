@@ -2,7 +2,7 @@
 //             [--clear-footprint] [--save FILE [--cut]]
 import cli
 import io
-import ./cut { Cut, Ending }
+import ./cut { Ending }
 import ./drive { Drive }
 import ./geometry { Cell, Side, View }
 import ./maps { Maps }

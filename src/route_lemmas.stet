@@ -1,8 +1,8 @@
 // Facts about routes, which the proofs of the search rely on.
 import ./geometry { Cell }
 import ./routes {
-  Route, can_drive, can_drive_within, has_blocked_crossing, has_room, has_route_of,
-  is_blocked_crossing, is_cut_off, is_route, is_shortest, is_step, leads,
+  Route, can_drive, can_drive_within, has_blocked_crossing, has_room, has_route_of, is_cut_off,
+  is_route, is_shortest, is_step, leads,
 }
 import ./snapshot { Snapshot }
 

@@ -3,7 +3,7 @@ import ./flood { Flood, has_a_route, misses_no_route, neighbors }
 import ./floor_plan { FloorPlan }
 import ./gaps { Gap, max_sidestep }
 import ./geometry { Cell }
-import ./routes { Route, can_drive_within, has_route_of, is_blocked_in, leads }
+import ./routes { Route, can_drive_within, is_blocked_in, leads }
 import ./route_lemmas
 
 // The cells near a gap's mouths where the closed map has room. A survey of a narrow band is

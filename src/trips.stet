@@ -2,7 +2,7 @@
 import bitset { BitSet }
 import ./floor_plan { FloorPlan, bit_of, cell_of, row_bits }
 import ./geometry { Cell }
-import ./routes { can_drive, can_drive_within, has_room, is_shortest, is_step }
+import ./routes { can_drive, can_drive_within, is_shortest, is_step }
 import ./snapshot { Snapshot }
 import ./route_lemmas
 
