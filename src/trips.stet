@@ -18,6 +18,7 @@ pub fn fewest_steps(map: Snapshot, trips: [Trip]) -> Map<Trip, Int?> {
 
   plan = FloorPlan.new(map)
   for done, trip in trips {
+    // Each length is final once it is stored, so a trip that has one can be skipped.
     invariant every known, steps in lengths { is_shortest(steps, map, known.start, known.end) }
 
     if lengths.has(trip) { continue }
